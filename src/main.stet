@@ -1,0 +1,58 @@
+// The sauce command. This is the only module that touches files or prints.
+import cli
+import io
+import printf
+import system
+import ./layout { UnknownVersion }
+import ./report
+
+// Shows and corrects the SAUCE credits of text art, and never changes the artwork.
+type Command =
+  | show(files: Files)  // print each file's credits
+
+type Files = List<cli.File> where it.size > 0
+
+Command is cli.Cli
+
+// The exit codes. cli.report also returns 2, for a mistake in the command line.
+const exit_damaged: u8 = 1
+const exit_file_error: u8 = 3
+
+// Prints a message about a file on standard error, and returns the exit code.
+fn complain(exit_code: u8, file: cli.File, message: Str) -> u8 {
+  io.report(exit_code, "sauce: {system.unquoted_line("{file.text()}: {message}")}")
+}
+
+fn report_file_error(error: io.Error) -> u8 {
+  io.report(exit_file_error, "sauce: {system.unquoted_line(error.unquoted())}")
+}
+
+fn show(file: cli.File) -> u8 {
+  contents = io.read(file.path()) catch e { return report_file_error(e) }
+  found = layout.find_record(contents) catch UnknownVersion(e) {
+    return complain(exit_damaged, file, report.unknown_version(e))
+  }
+
+  Console.print(printf.replace_control_chars(file.text()))
+  record = found else {
+    Console.print("  no SAUCE record")
+    return 0
+  }
+
+  for line in report.credits(record) { Console.print("  {line}") }
+  0
+}
+
+// Carries on past a bad file, and returns the highest exit code.
+fn show_all(files: [cli.File]) -> u8 {
+  var exit_code: u8 = 0
+  for file in files { exit_code = max(exit_code, show(file)) }
+  exit_code
+}
+
+fn main() -> u8 {
+  command = cli.read<Command>("sauce") catch e { return cli.report(e) }
+  match command {
+    :show(files) => show_all(files)
+  }
+}

@@ -1,0 +1,34 @@
+// Builds files for the tests, straight from the published layout and with none of the program's
+// code.
+
+pub const art = "\u{1b}[1;33mHello\r\n"
+
+// The fields that the program has to carry through. No two neighbors are alike, so a shift shows.
+const type_fields: [u8] = [1, 2, 80, 0, 25, 0, 0xfe, 0xff, 0x1a, 7]
+const flags_and_font = "\u{13}IBM VGA\u{0}left over\u{0}\u{0}\u{0}\u{0}\u{0}"
+
+pub data Sample {
+  version: Text = "00",
+  title: Text = "Dragon",
+  author: Text = "Ann",
+  group: Text = "ACiD",
+  date: Text = "19960229",
+  file_size: u32 = 14,
+  count: u8 = 0,
+}
+
+pub fn Sample.record(self) -> List<u8> {
+  concat([
+    "SAUCE{@version}{@title.pad_end(35)}{@author.pad_end(20)}{@group.pad_end(20)}{@date.pad_end(8)}",
+    @file_size.le_bytes(),
+    type_fields,
+    [@count],
+    flags_and_font,
+  ])
+}
+
+// The artwork, an end-of-file mark and the record.
+pub fn Sample.file(self) -> List<u8> { concat([art, "\u{1a}", @record()]) }
+
+expect art.size == 14
+expect Sample {}.record().size == 128
