@@ -1,6 +1,14 @@
 // Where things are in a file that has SAUCE 00.5 metadata. Nothing here changes a file.
+//
+//   artwork | end-of-file mark | "COMNT" and 64-byte lines, if the count isn't 0 | 128-byte record
 
 pub const record_size = 128
+pub const line_size = 64
+
+const end_of_file_mark: u8 = 0x1a
+const comment_marker = "COMNT"
+const file_size_offset = 90
+const count_offset = 104
 
 const record_id = "SAUCE"
 const known_version = "00"
@@ -31,4 +39,62 @@ pub fn Field.bytes_in(self, record: [u8]) -> [u8] {
   require record.size == record_size
 
   record[@offset..@offset + @width]
+}
+
+// Why a comment count can't be believed.
+pub type Problem = outside_file | no_marker | inside_artwork
+
+pub data Damage { count: u8, problem: Problem }
+
+// The functions from here on are for a file that ends with a record.
+
+pub fn comment_count(file: [u8]) -> u8 {
+  require file.size >= record_size
+
+  file[file.size - record_size + count_offset]
+}
+
+// Where the metadata starts if there are this many comments. It's negative if they can't fit.
+fn metadata_start(file: [u8], count: u8) -> Int {
+  block_size = if count == 0 { 0 } else { comment_marker.size + Int(count) * line_size }
+  file.size - record_size - block_size
+}
+
+// Says what would be wrong with this comment count, or returns none if it fits the file.
+pub fn check_count(file: [u8], count: u8) -> Damage? {
+  require file.size >= record_size
+
+  if count == 0 { return none }
+  start = metadata_start(file, count)
+  if start < 0 { return Damage { count, problem: :outside_file } }
+  if not file[start..].starts_with(comment_marker) { return Damage { count, problem: :no_marker } }
+  if artwork_goes_past(file, start) { return Damage { count, problem: :inside_artwork } }
+  none
+}
+
+// Artwork can spell COMNT too. The record's file size is often stale, so it only counts against a
+// marker when an end-of-file mark bears it out.
+fn artwork_goes_past(file: [u8], start: Size) -> Bool {
+  require file.size >= record_size
+
+  record_start = file.size - record_size
+  stated_end = Int(file.load_le32(record_start + file_size_offset))
+  start < stated_end < record_start and file[stated_end] == end_of_file_mark
+}
+
+// What comes before the record. `body` is the artwork and its end-of-file mark, if it has one.
+pub data Parts { body: [u8], comment_lines: [u8] }
+
+// This is the only way to learn where the artwork ends. It fails with Damage and never guesses.
+pub fn split(file: [u8]) -> Parts {
+  require file.size >= record_size
+
+  count = comment_count(file)
+  if check_count(file, count) is some(damage) { fail damage }
+
+  record_start = file.size - record_size
+  Parts {
+    body: file[..metadata_start(file, count)],
+    comment_lines: file[record_start - Int(count) * line_size..record_start],
+  }
 }

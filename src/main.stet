@@ -3,12 +3,12 @@ import cli
 import io
 import printf
 import system
-import ./layout { UnknownVersion }
+import ./layout { Damage, UnknownVersion }
 import ./report
 
 // Shows and corrects the SAUCE credits of text art, and never changes the artwork.
 type Command =
-  | show(files: Files)  // print each file's credits
+  | show(files: Files)  // print each file's credits and comments
 
 type Files = List<cli.File> where it.size > 0
 
@@ -39,8 +39,17 @@ fn show(file: cli.File) -> u8 {
     return 0
   }
 
-  for line in report.credits(record) { Console.print("  {line}") }
+  print_rows(report.credits(record))
+  parts = layout.split(contents) catch Damage(damage) {
+    return complain(exit_damaged, file, "damaged: {report.damage(damage)}")
+  }
+
+  print_rows(report.comments(parts.comment_lines))
   0
+}
+
+fn print_rows(rows: [Text]) {
+  for row in rows { Console.print("  {row}") }
 }
 
 // Carries on past a bad file, and returns the highest exit code.

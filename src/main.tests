@@ -9,10 +9,10 @@ fn with_file(contents: [u8], scene: fn()) {
 
 const shown_credits = """
   a.ans
-    title      Dragon
-    author     Ann
-    group      ACiD
-    date       1996-02-29
+    title        Dragon
+    author       Ann
+    group        ACiD
+    date         1996-02-29
 
   """
 
@@ -32,10 +32,10 @@ test "show prints blank fields, control codes and a bad date plainly" with scena
   with_file(Sample { title: "\u{1b}[2J", author: "", date: "96/02/29" }.file(), () => {
     expect run_command("show a.ans").stdout == """
       a.ans
-        title      ␛[2J
+        title        ␛[2J
         author
-        group      ACiD
-        date       96/02/29 (not a valid date)
+        group        ACiD
+        date         96/02/29 (not a valid date)
 
       """
   })
@@ -65,6 +65,25 @@ test "show carries on past a file that it can't read" with scenarios {
       exit_code: 3,
       stdout: "{shown_credits}b.ans\n  no SAUCE record\n",
       stderr: "sauce: lost.ans: no such file or folder\n",
+    }
+  })
+}
+
+test "show prints the comments" with scenarios {
+  with_file(Sample { count: 3 }.file(["First", "", " Third"]), () => {
+    expect run_command("show a.ans") == CommandResult {
+      stdout: "{shown_credits}  comment 1    First\n  comment 2\n  comment 3     Third\n",
+    }
+  })
+}
+
+test "show reports a damaged count, and still prints the credits" with scenarios {
+  (count, place) = each((1, "to a spot without the COMNT marker"), (200, "outside the file"))
+  with_file(Sample { count: u8(count) }.file(["First", "Second"]), () => {
+    expect run_command("show a.ans") == CommandResult {
+      exit_code: 1,
+      stdout: shown_credits,
+      stderr: "sauce: a.ans: damaged: a comment count of {count} points {place}\n",
     }
   })
 }

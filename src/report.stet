@@ -1,14 +1,23 @@
 // What the command tells its user about a file.
 import ./cp437
 import ./fields
-import ./layout { Field, UnknownVersion }
+import ./layout { Damage, Field, UnknownVersion }
 
 // Lists a record's credits, with a line for each.
 pub fn credits(record: [u8]) -> List<Text> {
   Field.all.map(field => row(field.name, field_text(field, record)))
 }
 
-fn row(label: Str, text: Str) -> Text { "{label.pad_end(11)}{text}".trim_end() }
+pub fn comments(lines: [u8]) -> List<Text> {
+  var rows = List<Text>()
+  for index, line in lines.chunks(layout.line_size).list() {
+    rows.push(row("comment {index + 1}", fields.read_text(line)))
+  }
+
+  rows
+}
+
+fn row(label: Str, text: Str) -> Text { "{label.pad_end(13)}{text}".trim_end() }
 
 fn field_text(field: Field, record: [u8]) -> Text {
   stored = field.bytes_in(record)
@@ -19,4 +28,14 @@ fn field_text(field: Field, record: [u8]) -> Text {
 
 pub fn unknown_version(problem: UnknownVersion) -> Text {
   "the record has version \"{cp437.decode(problem.version)}\", and only 00 is understood"
+}
+
+pub fn damage(found: Damage) -> Text {
+  place = match found.problem {
+    :outside_file => "outside the file"
+    :no_marker => "to a spot without the COMNT marker"
+    :inside_artwork => "to a COMNT that the record's file size puts inside the artwork"
+  }
+
+  "a comment count of {found.count} points {place}"
 }

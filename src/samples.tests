@@ -27,8 +27,14 @@ pub fn Sample.record(self) -> List<u8> {
   ])
 }
 
-// The artwork, an end-of-file mark and the record.
-pub fn Sample.file(self) -> List<u8> { concat([art, "\u{1a}", @record()]) }
+// The artwork, an end-of-file mark, these comments and the record, whatever its count says.
+pub fn Sample.file(self, comments: [Str] = []) -> List<u8> {
+  concat([art, "\u{1a}", comment_block(comments), @record()])
+}
+
+pub fn comment_block(comments: [Str]) -> Text {
+  if comments.is_empty() { "" } else { "COMNT" + comments.map(line => line.pad_end(64)).join("") }
+}
 
 expect art.size == 14
 expect Sample {}.record().size == 128

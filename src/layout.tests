@@ -1,0 +1,36 @@
+import ./samples { Sample, art, comment_block }
+
+test "only the true count finds the comments" {
+  count = u8(each(1..256))
+  file = Sample { count }.file(["First", "Second"])
+  match count {
+    1 => expect split(file) fails Damage { count: 1, problem: :no_marker }
+    2 => {
+      expect split(file).body == "{art}\u{1a}".bytes
+      expect split(file).comment_lines == comment_block(["First", "Second"]).bytes[5..]
+    }
+    else => expect split(file) fails Damage { problem: :outside_file, .. }
+  }
+}
+
+test "comments may start at the file's first byte, but not before it" {
+  file = concat([comment_block(["First"]), Sample { count: 1 }.record()])
+  expect split(file).body.is_empty()
+  expect split(file[1..]) fails Damage { problem: :outside_file, .. }
+}
+
+test "a count of 0 leaves everything before the record alone" {
+  file = Sample { count: 0 }.file(["First"])
+  expect split(file).body == file[..file.size - 128]
+}
+
+test "a count that lands on COMNT in the artwork is damage" {
+  drawing = "{art}COMNT{"#".repeat(63)}"
+  file = concat([drawing, "\u{1a}", Sample { count: 1, file_size: u32(drawing.size) }.record()])
+  expect split(file) fails Damage { count: 1, problem: :inside_artwork }
+}
+
+test "a wrong file size alone isn't damage" {
+  file = Sample { count: 1, file_size: u32(each(0..220)) }.file(["First"])
+  expect split(file).body == "{art}\u{1a}".bytes
+}
