@@ -27,6 +27,19 @@ pub fn decode(bytes: [u8]) -> Text {
   text
 }
 
+// Control codes are refused, since a zero byte ends a field and 0x1A ends a file for old readers.
+pub fn encode_char(char: Char) -> u8? {
+  if char is ' '..='~' { return u8(Int(char)) }
+  u8(0x80 + try upper_half.find(char))
+}
+
+expect encode_char(each('\n', '\u{0}', '\u{1a}', '\u{7f}', '␛', '€', 'ø')) is none
+
+test "every printable byte is encoded as itself" {
+  byte = u8(each(0x20..256))
+  if byte != 0x7f { expect encode_char(decode_byte(byte)) == byte }
+}
+
 expect decode([0x41, 0x80, 0x82, 0xb0, 0xdb, 0xe1, 0xfe, 0xff]) == "AÇé░█ß■\u{a0}"
 expect decode([0x1b, '[', 0x0a, 0x7f]) == "␛[␊␡"
 

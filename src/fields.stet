@@ -1,6 +1,9 @@
 // Converts between a field's bytes and the text that a person reads or types.
 import time { Date }
 import ./cp437
+import ./layout { Field }
+
+const date_width = Field.date.width
 
 // Fields are padded with spaces, but some old tools ended them with a zero byte and left junk after
 // it.
@@ -10,10 +13,39 @@ pub fn read_text(field: [u8]) -> Text {
 
 // Reads a date that's written as CCYYMMDD.
 pub fn read_date(field: [u8]) -> Date? {
-  if field.size != 8 { return none }
+  if field.size != date_width { return none }
   Date.parse(concat([field[..4], "-", field[4..6], "-", field[6..]]))
 }
 
+// Why text can't be stored.
+pub type Misfit = too_long(size: Int, width: Int) | no_such_character(Char) | not_a_date
+
+// Encodes all of the text and pads it to the width, or fails.
+pub fn write_text(text: Str, width: Size) -> List<u8> {
+  var field = List<u8>()
+  for char in text.char_list() {
+    field.push(cp437.encode_char(char) else fail Misfit.no_such_character(char))
+  }
+
+  if field.size > width { fail Misfit.too_long(field.size, width) }
+  field.grow_to(width, ' ')
+  field
+}
+
+// Takes YYYY-MM-DD, or CCYYMMDD as it's stored. Empty text makes a blank date.
+pub fn write_date(text: Str) -> List<u8> {
+  is_valid = text.is_empty() or Date.parse(text) is not none or read_date(text) is not none
+  if not is_valid { fail Misfit.not_a_date }
+  write_text(text.replace("-", ""), date_width)
+}
+
+expect write_text("é░", 3) == [0x82, 0xb0, ' ']
+expect write_text("ééé", 3) == [0x82, 0x82, 0x82]
+expect write_text("abcd", 3) fails :too_long(4, 3)
+expect write_text("a€", 3) fails :no_such_character('€')
+expect write_date(each("1996-02-29", "19960229")) == "19960229".bytes
+expect write_date("") == "        ".bytes
+expect write_date(each("1997-02-29", "1996-2-9", "1996-0229", "199602290", "-")) fails :not_a_date
 expect read_text(" Acid  Rain  ") == " Acid  Rain"
 expect read_text("Rain \u{0}junk") == "Rain"
 expect read_date("19960229") == Date.of(1996, 2, 29)

@@ -4,8 +4,8 @@
 
 pub const record_size = 128
 pub const line_size = 64
+pub const end_of_file_mark: u8 = 0x1a
 
-const end_of_file_mark: u8 = 0x1a
 const comment_marker = "COMNT"
 const file_size_offset = 90
 const count_offset = 104
@@ -32,6 +32,17 @@ pub fn find_record(file: [u8]) -> [u8]? {
 
   version = record[record_id.size..record_id.size + known_version.size]
   if version != known_version.bytes { fail UnknownVersion { version } }
+  record
+}
+
+// A record with blank text, no comments and the data type "none".
+pub fn blank_record(artwork_size: Size) -> List<u8> {
+  var record = concat([record_id, known_version])
+  record.grow_to(file_size_offset, ' ')
+
+  // The format says to write 0 for a size that doesn't fit.
+  record.put_le32(u32.of(artwork_size) else 0)
+  record.grow_to(record_size, 0)
   record
 }
 

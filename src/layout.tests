@@ -34,3 +34,6 @@ test "a wrong file size alone isn't damage" {
   file = Sample { count: 1, file_size: u32(each(0..220)) }.file(["First"])
   expect split(file).body == "{art}\u{1a}".bytes
 }
+
+expect blank_record(0xffff_ffff).le32(90) == 0xffff_ffff
+expect blank_record(0x1_0000_0001).le32(90) == 0

@@ -3,19 +3,22 @@ import cli
 import io
 import printf
 import system
+import ./edits { Changes }
 import ./layout { Damage, UnknownVersion }
+import ./options { BadOption, SetOptions }
 import ./report
 
 // Shows and corrects the SAUCE credits of text art, and never changes the artwork.
 type Command =
-  | show(files: Files)  // print each file's credits and comments
+  | show(files: Files)               // print each file's credits and comments
+  | set(file: cli.File, SetOptions)  // change a file's credits, and add a record if it has none
 
 type Files = List<cli.File> where it.size > 0
 
 Command is cli.Cli
 
-// The exit codes. cli.report also returns 2, for a mistake in the command line.
 const exit_damaged: u8 = 1
+const exit_bad_command: u8 = 2  // cli.report returns this too.
 const exit_file_error: u8 = 3
 
 // Prints a message about a file on standard error, and returns the exit code.
@@ -59,9 +62,42 @@ fn show_all(files: [cli.File]) -> u8 {
   exit_code
 }
 
+fn refuse(exit_code: u8, file: cli.File, reason: Str) -> u8 {
+  complain(exit_code, file, "not changed: {reason}")
+}
+
+fn set(file: cli.File, wanted: SetOptions) -> u8 {
+  changes = wanted.changes() catch BadOption(e) {
+    return refuse(exit_bad_command, file, "{e.name} {report.misfit(e.misfit)}")
+  }
+
+  if changes == Changes {} {
+    return refuse(exit_bad_command, file, "no change was asked for")
+  }
+
+  var damage: Damage? = none
+  io.update(file.path(), contents => {
+    edited = edits.apply(contents else fail io.error(file.path(), :missing), changes)
+    damage = layout.check_count(edited, layout.comment_count(edited))
+    edited
+  }) catch e {
+    return match e {
+      io.Error(error) => report_file_error(error)
+      UnknownVersion(problem) => refuse(exit_damaged, file, report.unknown_version(problem))
+    }
+  }
+
+  if damage is some(found) {
+    return complain(0, file, "saved, but still damaged: {report.damage(found)}")
+  }
+
+  0
+}
+
 fn main() -> u8 {
   command = cli.read<Command>("sauce") catch e { return cli.report(e) }
   match command {
     :show(files) => show_all(files)
+    :set(file, wanted) => set(file, wanted)
   }
 }

@@ -1,10 +1,20 @@
 // These tests run the real main on a simulated machine.
-import server/scenarios { CommandResult, run_command, write_file }
+import server/scenarios { CommandResult, read_file_bytes, run_command, write_file }
 import ./samples { Sample, art }
 
 // Runs a test's commands on a machine that has one file, a.ans.
 fn with_file(contents: [u8], scene: fn()) {
   scenarios.run(main, autostart: false, files: [("a.ans", contents)], scene)
+}
+
+fn saved() -> List<u8> { read_file_bytes("a.ans") else panic("a.ans is gone") }
+
+// The command has to fail in just this way, and leave a.ans as it was.
+fn expect_refused(command: Str, exit_code: Int, reason: Str) {
+  before = saved()
+  expect run_command(command)
+    == CommandResult { exit_code, stderr: "sauce: a.ans: not changed: {reason}\n" }
+  expect saved() == before
 }
 
 const shown_credits = """
@@ -85,5 +95,86 @@ test "show reports a damaged count, and still prints the credits" with scenarios
       stdout: shown_credits,
       stderr: "sauce: a.ans: damaged: a comment count of {count} points {place}\n",
     }
+  })
+}
+
+test "set changes only the fields that it's given" with scenarios {
+  with_file(Sample { count: 1 }.file(["First"]), () => {
+    expect run_command("set a.ans --title Wyrm --date 1997-01-02") == CommandResult {}
+    var sample = Sample { title: "Wyrm", date: "19970102", count: 1 }
+    expect saved() == sample.file(["First"])
+
+    expect run_command("set a.ans --author 'Bo B' --group '' --date ''") == CommandResult {}
+    expect saved() == Sample { ..sample, author: "Bo B", group: "", date: "" }.file(["First"])
+  })
+}
+
+test "set adds one record to a file that has none, however often it runs" with scenarios {
+  artwork = each("", art, "ends with a mark\u{1a}")
+  with_file(artwork, () => {
+    expect run_command("set a.ans --title One") == CommandResult {}
+    expect run_command("set a.ans --title Two") == CommandResult {}
+    expect saved() == concat([
+      "{artwork}\u{1a}SAUCE00{"Two".pad_end(35 + 20 + 20 + 8)}",
+      u32(artwork.size).le_bytes(),
+      [0; 34],
+    ])
+  })
+}
+
+test "text may fill its field, and one more character is refused" with scenarios {
+  (name, width) = each(("title", 35), ("author", 20), ("group", 20))
+  text = "é".repeat(width)
+  with_file(Sample {}.file(), () => {
+    expect_refused(
+      "set a.ans --date 20000101 --{name} {text}x",
+      2,
+      "--{name} has {width + 1} characters, and only {width} fit",
+    )
+
+    expect run_command("set a.ans --{name} {text}") == CommandResult {}
+    expect run_command("show a.ans").stdout.contains("{name.pad_end(13)}{text}\n")
+  })
+}
+
+test "set refuses what it can't store" with scenarios {
+  unprintable = "which isn't a printable character of code page 437"
+  with_file(art, () => {
+    expect_refused("set a.ans --author Søren", 2, "--author has ø (U+00F8), {unprintable}")
+    expect_refused("set a.ans --title 'a\nb'", 2, "--title has U+000A, {unprintable}")
+    expect_refused(
+      "set a.ans --date 1997-02-29",
+      2,
+      "--date has to be a real date, such as 1996-02-29",
+    )
+    expect_refused("set a.ans", 2, "no change was asked for")
+  })
+}
+
+test "set leaves another version's record alone" with scenarios {
+  with_file(Sample { version: "01" }.file(), () => {
+    expect_refused(
+      "set a.ans --title X",
+      1,
+      "the record has version \"01\", and only 00 is understood",
+    )
+  })
+}
+
+test "set doesn't create a missing file" with scenarios {
+  with_file(art, () => {
+    expect run_command("set lost.ans --title X")
+      == CommandResult { exit_code: 3, stderr: "sauce: lost.ans: no such file or folder\n" }
+    expect read_file_bytes("lost.ans") is none
+  })
+}
+
+test "the credits of a damaged file can be corrected, with a warning" with scenarios {
+  with_file(Sample { count: 9 }.file(["First"]), () => {
+    expect run_command("set a.ans --title Wyrm") == CommandResult {
+      stderr: "sauce: a.ans: saved, but still damaged: a comment count of 9 points outside the file\n",
+    }
+
+    expect saved() == Sample { title: "Wyrm", count: 9 }.file(["First"])
   })
 }

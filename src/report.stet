@@ -1,6 +1,6 @@
 // What the command tells its user about a file.
 import ./cp437
-import ./fields
+import ./fields { Misfit }
 import ./layout { Damage, Field, UnknownVersion }
 
 // Lists a record's credits, with a line for each.
@@ -38,4 +38,20 @@ pub fn damage(found: Damage) -> Text {
   }
 
   "a comment count of {found.count} points {place}"
+}
+
+// Finishes a sentence that starts with an option's name.
+pub fn misfit(problem: Misfit) -> Text {
+  match problem {
+    :too_long(size, width) => "has {size} characters, and only {width} fit"
+    :no_such_character(char) => {
+      "has {character_name(char)}, which isn't a printable character of code page 437"
+    }
+    :not_a_date => "has to be a real date, such as 1996-02-29"
+  }
+}
+
+fn character_name(char: Char) -> Text {
+  code = "U+{Int(char).hex(4).upper_ascii()}"
+  if char.is_unsafe_to_print() { code } else { "{char} ({code})" }
 }
