@@ -1,15 +1,30 @@
 // The edits. Each takes a file's bytes and returns the new ones, or fails.
-import ./layout { Field, record_size }
+import ./layout { Field, line_size, record_size }
 
 // New contents for one of the record's fields.
 pub data Credit { field: Field, bytes: List<u8> } where bytes.size == field.width
 
-pub data Changes { credits: List<Credit> = [] }
+pub type Line = List<u8> where it.size == line_size
+
+// Comments are numbered from 1, as they're shown.
+pub data Correction { number: Int, line: Line }
+
+// These take effect in the order of the fields.
+pub data CommentChanges {
+  clear: Bool = false,
+  corrections: List<Correction> = [],
+  additions: List<Line> = [],
+}
+
+pub data Changes { credits: List<Credit> = [], comments: CommentChanges = CommentChanges {} }
+
+pub type CommentError = no_such_comment(number: Int) | too_many(count: Int)
 
 // Makes all of the changes, after adding a record if the file has none.
 pub fn apply(file: [u8], changes: Changes) -> List<u8> {
   var edited = with_record(file)
   set_credits(edit edited, changes.credits)
+  if changes.comments != CommentChanges {} { change_comments(edit edited, changes.comments) }
   edited
 }
 
@@ -28,4 +43,34 @@ fn set_credits(edit file: List<u8>, credits: [Credit]) {
     start = file.size - record_size + credit.field.offset
     file[start..start + credit.field.width].copy_from(credit.bytes)
   }
+}
+
+// This cuts the file where the artwork ends, so it fails if the comment count is damaged.
+fn change_comments(edit file: List<u8>, changes: CommentChanges) {
+  require file.size >= record_size
+
+  parts = layout.split(file)
+  body_size = parts.body.size
+  lines = changed_lines(parts.comment_lines, changes)
+  count = u8.of(lines.size / line_size) else fail CommentError.too_many(lines.size / line_size)
+
+  var record = copy file[file.size - record_size..]
+  record[layout.count_offset] = count
+
+  file.truncate(body_size)
+  if count > 0 { file.extend(layout.comment_marker) }
+  file.extend(lines)
+  file.extend(record)
+}
+
+fn changed_lines(stored: [u8], changes: CommentChanges) -> List<u8> {
+  var lines = if changes.clear { List<u8>() } else { copy stored }
+  for correction in changes.corrections {
+    number = correction.number
+    if not 1 <= number <= lines.size / line_size { fail CommentError.no_such_comment(number) }
+    lines[(number - 1) * line_size..number * line_size].copy_from(correction.line)
+  }
+
+  for line in changes.additions { lines.extend(line) }
+  lines
 }

@@ -5,10 +5,10 @@
 pub const record_size = 128
 pub const line_size = 64
 pub const end_of_file_mark: u8 = 0x1a
+pub const comment_marker = "COMNT"
+pub const count_offset = 104
 
-const comment_marker = "COMNT"
 const file_size_offset = 90
-const count_offset = 104
 
 const record_id = "SAUCE"
 const known_version = "00"

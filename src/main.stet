@@ -3,7 +3,7 @@ import cli
 import io
 import printf
 import system
-import ./edits { Changes }
+import ./edits { Changes, CommentError }
 import ./layout { Damage, UnknownVersion }
 import ./options { BadOption, SetOptions }
 import ./report
@@ -84,6 +84,9 @@ fn set(file: cli.File, wanted: SetOptions) -> u8 {
     return match e {
       io.Error(error) => report_file_error(error)
       UnknownVersion(problem) => refuse(exit_damaged, file, report.unknown_version(problem))
+      Damage(found) =>
+        refuse(exit_damaged, file, "{report.damage(found)}, so the artwork's end is unknown")
+      CommentError(problem) => refuse(exit_bad_command, file, report.comment_error(problem))
     }
   }
 
@@ -95,7 +98,7 @@ fn set(file: cli.File, wanted: SetOptions) -> u8 {
 }
 
 fn main() -> u8 {
-  command = cli.read<Command>("sauce") catch e { return cli.report(e) }
+  command = cli.read<Command>("sauce", reject_repeats: true) catch e { return cli.report(e) }
   match command {
     :show(files) => show_all(files)
     :set(file, wanted) => set(file, wanted)

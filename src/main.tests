@@ -178,3 +178,61 @@ test "the credits of a damaged file can be corrected, with a warning" with scena
     expect saved() == Sample { title: "Wyrm", count: 9 }.file(["First"])
   })
 }
+
+test "comments can be added, replaced and cleared" with scenarios {
+  with_file(Sample {}.file(), () => {
+    expect run_command("set a.ans --add-comment One --add-comment Two") == CommandResult {}
+    expect saved() == Sample { count: 2 }.file(["One", "Two"])
+
+    expect run_command("set a.ans --add-comment '' --replace-comment 1 -=1=-") == CommandResult {}
+    expect saved() == Sample { count: 3 }.file(["-=1=-", "Two", ""])
+
+    expect run_command("set a.ans --add-comment Only --clear-comments") == CommandResult {}
+    expect saved() == Sample { count: 1 }.file(["Only"])
+
+    expect run_command("set a.ans --clear-comments") == CommandResult {}
+    expect saved() == Sample {}.file()
+  })
+}
+
+test "the other comment lines keep their bytes" with scenarios {
+  odd = "Old\u{0}junk\u{1b}"
+  with_file(Sample { count: 2 }.file([odd, "Two"]), () => {
+    expect run_command("set a.ans --replace-comment 2 Deux") == CommandResult {}
+    expect saved() == Sample { count: 2 }.file([odd, "Deux"])
+  })
+}
+
+test "a comment that doesn't fit is refused" with scenarios {
+  full = "x".repeat(64)
+  with_file(Sample { count: 254 }.file([""; 254]), () => {
+    too_long = "has 65 characters, and only 64 fit"
+    expect_refused("set a.ans --add-comment {full}x", 2, "--add-comment {too_long}")
+    expect_refused("set a.ans --replace-comment 1 {full}x", 2, "--replace-comment {too_long}")
+    expect_refused("set a.ans --replace-comment 0 x", 2, "there's no comment 0")
+    expect_refused("set a.ans --replace-comment 255 x", 2, "there's no comment 255")
+
+    expect run_command("set a.ans --add-comment {full}") == CommandResult {}
+    expect run_command("show a.ans").stdout.ends_with("  comment 255  {full}\n")
+    expect_refused("set a.ans --add-comment x", 2, "that makes 256 comments, and only 255 fit")
+  })
+}
+
+test "a damaged count refuses every comment edit, and the rest of that command" with scenarios {
+  (count, place) = each((1, "to a spot without the COMNT marker"), (200, "outside the file"))
+  option = each("--add-comment x", "--replace-comment 1 x", "--clear-comments")
+  with_file(Sample { count: u8(count) }.file(["First", "Second"]), () => {
+    expect_refused(
+      "set a.ans --title Wyrm {option}",
+      1,
+      "a comment count of {count} points {place}, so the artwork's end is unknown",
+    )
+  })
+}
+
+test "a second title is refused, and doesn't replace the first" with scenarios {
+  with_file(art, () => {
+    expect run_command("set a.ans --title One --title Two").exit_code == 2
+    expect saved() == art.bytes
+  })
+}

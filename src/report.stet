@@ -1,5 +1,6 @@
 // What the command tells its user about a file.
 import ./cp437
+import ./edits { CommentError }
 import ./fields { Misfit }
 import ./layout { Damage, Field, UnknownVersion }
 
@@ -54,4 +55,11 @@ pub fn misfit(problem: Misfit) -> Text {
 fn character_name(char: Char) -> Text {
   code = "U+{Int(char).hex(4).upper_ascii()}"
   if char.is_unsafe_to_print() { code } else { "{char} ({code})" }
+}
+
+pub fn comment_error(problem: CommentError) -> Text {
+  match problem {
+    :no_such_comment(number) => "there's no comment {number}"
+    :too_many(count) => "that makes {count} comments, and only {u8.max_value()} fit"
+  }
 }
