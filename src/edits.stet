@@ -28,6 +28,19 @@ pub fn apply(file: [u8], changes: Changes) -> List<u8> {
   edited
 }
 
+pub data NoRecord {}
+
+// Stores a comment count that the user chose, if it fits the file. Only that byte changes, so a
+// repair can be corrected by another.
+pub fn repair(file: [u8], count: u8) -> List<u8> {
+  if layout.find_record(file) is none { fail NoRecord {} }
+  if layout.check_count(file, count) is some(damage) { fail damage }
+
+  var repaired = copy file
+  repaired[file.size - record_size + layout.count_offset] = count
+  repaired
+}
+
 fn with_record(file: [u8]) -> List<u8> {
   if layout.find_record(file) is not none { return copy file }
 

@@ -83,6 +83,19 @@ pub fn check_count(file: [u8], count: u8) -> Damage? {
   none
 }
 
+// The counts above 0 that would fit the file. These are suggestions for a person, and no edit uses
+// them.
+pub fn counts_with_marker(file: [u8]) -> List<u8> {
+  require file.size >= record_size
+
+  var counts = List<u8>()
+  for count in 1..=Int(u8.max_value()) {
+    if check_count(file, u8(count)) is none { counts.push(u8(count)) }
+  }
+
+  counts
+}
+
 // Artwork can spell COMNT too. The record's file size is often stale, so it only counts against a
 // marker when an end-of-file mark bears it out.
 fn artwork_goes_past(file: [u8], start: Size) -> Bool {

@@ -37,3 +37,10 @@ test "a wrong file size alone isn't damage" {
 
 expect blank_record(0xffff_ffff).le32(90) == 0xffff_ffff
 expect blank_record(0x1_0000_0001).le32(90) == 0
+
+test "every count that reaches a marker is suggested" {
+  file = Sample { count: 9 }.file(["First", "COMNT".pad_start(64), "Third"])
+  expect counts_with_marker(file) == [1, 3]
+}
+
+expect counts_with_marker(Sample {}.file([""; 255])) == [255]

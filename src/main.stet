@@ -3,15 +3,16 @@ import cli
 import io
 import printf
 import system
-import ./edits { Changes, CommentError }
+import ./edits { Changes, CommentError, NoRecord }
 import ./layout { Damage, UnknownVersion }
-import ./options { BadOption, SetOptions }
+import ./options { BadOption, RepairOptions, SetOptions }
 import ./report
 
 // Shows and corrects the SAUCE credits of text art, and never changes the artwork.
 type Command =
-  | show(files: Files)               // print each file's credits and comments
+  | show(files: Files)  // print each file's credits and comments
   | set(file: cli.File, SetOptions)  // change a file's credits, and add a record if it has none
+  | repair(file: cli.File, RepairOptions)  // correct a damaged comment count
 
 type Files = List<cli.File> where it.size > 0
 
@@ -21,9 +22,14 @@ const exit_damaged: u8 = 1
 const exit_bad_command: u8 = 2  // cli.report returns this too.
 const exit_file_error: u8 = 3
 
-// Prints a message about a file on standard error, and returns the exit code.
+// Prints a message about a file on standard error.
+fn tell(file: cli.File, message: Str) {
+  Log.line("sauce: {system.unquoted_line("{file.text()}: {message}")}")
+}
+
 fn complain(exit_code: u8, file: cli.File, message: Str) -> u8 {
-  io.report(exit_code, "sauce: {system.unquoted_line("{file.text()}: {message}")}")
+  tell(file, message)
+  exit_code
 }
 
 fn report_file_error(error: io.Error) -> u8 {
@@ -44,10 +50,18 @@ fn show(file: cli.File) -> u8 {
 
   print_rows(report.credits(record))
   parts = layout.split(contents) catch Damage(damage) {
-    return complain(exit_damaged, file, "damaged: {report.damage(damage)}")
+    tell(file, "damaged: {report.damage(damage)}")
+    for line in report.repairs(layout.counts_with_marker(contents)) { tell(file, line) }
+    return exit_damaged
   }
 
   print_rows(report.comments(parts.comment_lines))
+  if parts.comment_lines.is_empty() {
+    for count in layout.counts_with_marker(contents) {
+      tell(file, report.uncounted_comments(count))
+    }
+  }
+
   0
 }
 
@@ -91,7 +105,22 @@ fn set(file: cli.File, wanted: SetOptions) -> u8 {
   }
 
   if damage is some(found) {
-    return complain(0, file, "saved, but still damaged: {report.damage(found)}")
+    tell(file, "saved, but still damaged: {report.damage(found)}")
+  }
+
+  0
+}
+
+fn repair(file: cli.File, count: u8) -> u8 {
+  io.update(file.path(), contents => {
+    edits.repair(contents else fail io.error(file.path(), :missing), count)
+  }) catch e {
+    return match e {
+      io.Error(error) => report_file_error(error)
+      UnknownVersion(problem) => refuse(exit_damaged, file, report.unknown_version(problem))
+      Damage(found) => refuse(exit_bad_command, file, report.damage(found))
+      NoRecord(_) => refuse(exit_bad_command, file, "there's no SAUCE record to repair")
+    }
   }
 
   0
@@ -102,5 +131,6 @@ fn main() -> u8 {
   match command {
     :show(files) => show_all(files)
     :set(file, wanted) => set(file, wanted)
+    :repair(file, wanted) => repair(file, wanted.comment_count)
   }
 }

@@ -1,6 +1,6 @@
 // These tests run the real main on a simulated machine.
 import server/scenarios { CommandResult, read_file_bytes, run_command, write_file }
-import ./samples { Sample, art }
+import ./samples { Sample, art, comment_block }
 
 // Runs a test's commands on a machine that has one file, a.ans.
 fn with_file(contents: [u8], scene: fn()) {
@@ -93,7 +93,12 @@ test "show reports a damaged count, and still prints the credits" with scenarios
     expect run_command("show a.ans") == CommandResult {
       exit_code: 1,
       stdout: shown_credits,
-      stderr: "sauce: a.ans: damaged: a comment count of {count} points {place}\n",
+      stderr: """
+        sauce: a.ans: damaged: a comment count of {count} points {place}
+        sauce: a.ans: `sauce repair FILE --comment-count 2` reads 2 lines after a COMNT as comments
+        sauce: a.ans: `sauce repair FILE --comment-count 0` treats everything before the record as artwork
+
+        """,
     }
   })
 }
@@ -234,5 +239,46 @@ test "a second title is refused, and doesn't replace the first" with scenarios {
   with_file(art, () => {
     expect run_command("set a.ans --title One --title Two").exit_code == 2
     expect saved() == art.bytes
+  })
+}
+
+test "repair restores the true count, and refuses one that misses the marker" with scenarios {
+  comments = ["First", "Second"]
+  with_file(Sample { count: u8(each(0, 1, 2, 200)) }.file(comments), () => {
+    no_marker = "a comment count of 1 points to a spot without the COMNT marker"
+    expect_refused("repair a.ans --comment-count 1", 2, no_marker)
+    expect_refused(
+      "repair a.ans --comment-count 3",
+      2,
+      "a comment count of 3 points outside the file",
+    )
+    expect run_command("repair a.ans --comment-count 258").exit_code == 2
+
+    expect run_command("repair a.ans --comment-count 2") == CommandResult {}
+    expect saved() == Sample { count: 2 }.file(comments)
+  })
+}
+
+test "a repair to 0 keeps the doubtful bytes, even through later edits" with scenarios {
+  body = "{art}\u{1a}COMNTcut short"
+  with_file(concat([body, Sample { count: 1 }.record()]), () => {
+    expect run_command("repair a.ans --comment-count 0") == CommandResult {}
+    expect run_command("set a.ans --add-comment New") == CommandResult {}
+    expect saved() == concat([body, comment_block(["New"]), Sample { count: 1 }.record()])
+  })
+}
+
+test "repair needs a record" with scenarios {
+  with_file(art, () => {
+    expect_refused("repair a.ans --comment-count 0", 2, "there's no SAUCE record to repair")
+  })
+}
+
+test "show points out comments that a count of 0 may be hiding" with scenarios {
+  with_file(Sample { count: 0 }.file(["First"]), () => {
+    expect run_command("show a.ans") == CommandResult {
+      stdout: shown_credits,
+      stderr: "sauce: a.ans: note: the comment count is 0, but a count of 1 would reach a COMNT marker\n",
+    }
   })
 }

@@ -1,4 +1,4 @@
-// The options of `sauce set`, and the changes that they ask for.
+// The options of the commands that edit, and the changes that they ask for.
 import cli
 import ./edits { Changes, CommentChanges, Correction, Credit, Line }
 import ./fields { Misfit }
@@ -17,6 +17,12 @@ pub data SetOptions {
 pub SetOptions is cli.Cli {
   date as "--date DATE", replace_comment as "--replace-comment N TEXT"
 }
+
+pub data RepairOptions {
+  comment_count: u8,  // the true number of comment lines. 0 treats all before the record as artwork
+}
+
+pub RepairOptions is cli.Cli
 
 pub data BadOption { name: Text, misfit: Misfit }
 

@@ -63,3 +63,17 @@ pub fn comment_error(problem: CommentError) -> Text {
     :too_many(count) => "that makes {count} comments, and only {u8.max_value()} fit"
   }
 }
+
+// Lists the ways to repair a file, given the counts that would reach a marker.
+pub fn repairs(counts: [u8]) -> List<Text> {
+  var lines = counts.map(count => {
+    "`sauce repair FILE --comment-count {count}` reads {Int(count).with_noun("line", "lines")} after a COMNT as comments"
+  })
+
+  lines.push("`sauce repair FILE --comment-count 0` treats everything before the record as artwork")
+  lines
+}
+
+pub fn uncounted_comments(count: u8) -> Text {
+  "note: the comment count is 0, but a count of {count} would reach a COMNT marker"
+}
