@@ -1,5 +1,6 @@
 // The edits. Each takes a file's bytes and returns the new ones, or fails.
-import ./layout { Field, line_size, record_size }
+import ./layout { Damage, Field, line_size, record_size }
+import ./rules
 
 // New contents for one of the record's fields.
 pub data Credit { field: Field, bytes: List<u8> } where bytes.size == field.width
@@ -22,6 +23,11 @@ pub type CommentError = no_such_comment(number: Int) | too_many(count: Int)
 
 // Makes all of the changes, after adding a record if the file has none.
 pub fn apply(file: [u8], changes: Changes) -> List<u8> {
+  claim if succeeds { rules.keeps_artwork(file, result) }
+  claim if succeeds { rules.has_one_record(file, result) }
+  claim if rules.is_damaged(file) and changes.comments != CommentChanges {} { fails Damage }
+  claim if rules.has_other_version(file) { fails }
+
   var edited = with_record(file)
   set_credits(edit edited, changes.credits)
   if changes.comments != CommentChanges {} { change_comments(edit edited, changes.comments) }
@@ -33,6 +39,12 @@ pub data NoRecord {}
 // Stores a comment count that the user chose, if it fits the file. Only that byte changes, so a
 // repair can be corrected by another.
 pub fn repair(file: [u8], count: u8) -> List<u8> {
+  claim succeeds == (rules.has_record(file) and not rules.is_bad_count(file, count))
+  claim if succeeds { rules.keeps_artwork(file, result) }
+  claim if succeeds {
+    result == file[..file.size - 24] + [count] + file[file.size - 23..]
+  }
+
   if layout.find_record(file) is none { fail NoRecord {} }
   if layout.check_count(file, count) is some(damage) { fail damage }
 
@@ -51,6 +63,10 @@ fn with_record(file: [u8]) -> List<u8> {
 // The record is found from the file's end, so this is safe whatever the comment count says.
 fn set_credits(edit file: List<u8>, credits: [Credit]) {
   require file.size >= record_size
+  claim file.size == (old file).size
+  claim every at in 0..file.size {
+    if not file.size - 121 <= at < file.size - 38 { file[at] == (old file)[at] }
+  }
 
   for credit in credits {
     start = file.size - record_size + credit.field.offset
@@ -77,6 +93,10 @@ fn change_comments(edit file: List<u8>, changes: CommentChanges) {
 }
 
 fn changed_lines(stored: [u8], changes: CommentChanges) -> List<u8> {
+  claim if succeeds {
+    result.size == (if changes.clear { 0 } else { stored.size }) + 64 * changes.additions.size
+  }
+
   var lines = if changes.clear { List<u8>() } else { copy stored }
   for correction in changes.corrections {
     number = correction.number

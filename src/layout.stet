@@ -1,6 +1,7 @@
 // Where things are in a file that has SAUCE 00.5 metadata. Nothing here changes a file.
 //
 //   artwork | end-of-file mark | "COMNT" and 64-byte lines, if the count isn't 0 | 128-byte record
+import ./rules
 
 pub const record_size = 128
 pub const line_size = 64
@@ -26,6 +27,10 @@ pub data UnknownVersion { version: List<u8> }
 
 // Returns the record, or none if the file doesn't end with one.
 pub fn find_record(file: [u8]) -> [u8]? {
+  claim fails == rules.has_other_version(file)
+  claim if succeeds { (result is not none) == rules.has_record(file) }
+  claim if succeeds and result is some(record) { record == file[file.size - 128..] }
+
   if file.size < record_size { return none }
   record = file[file.size - record_size..]
   if not record.starts_with(record_id) { return none }
@@ -74,6 +79,7 @@ fn metadata_start(file: [u8], count: u8) -> Int {
 // Says what would be wrong with this comment count, or returns none if it fits the file.
 pub fn check_count(file: [u8], count: u8) -> Damage? {
   require file.size >= record_size
+  claim (result is not none) == rules.is_bad_count(file, count)
 
   if count == 0 { return none }
   start = metadata_start(file, count)

@@ -1,0 +1,70 @@
+// The format as the claims see it. It repeats the published numbers and calls none of the program's
+// code, so that one slip can't change both.
+
+pub spec fn has_sauce_id(file: [u8]) -> Bool {
+  file.size >= 128 and file[file.size - 128..file.size - 123] == "SAUCE".bytes
+}
+
+pub spec fn has_record(file: [u8]) -> Bool {
+  has_sauce_id(file) and file[file.size - 123..file.size - 121] == "00".bytes
+}
+
+pub spec fn has_other_version(file: [u8]) -> Bool { has_sauce_id(file) and not has_record(file) }
+
+// The byte at this offset in the record.
+pub spec fn record_byte(file: [u8], offset: Int) -> Int {
+  Int(file.get(file.size - 128 + offset) else 0)
+}
+
+pub spec fn count(file: [u8]) -> Int {
+  if has_record(file) { record_byte(file, 104) } else { 0 }
+}
+
+// Where stepping back over the record and this many comments leads.
+pub spec fn step_back(file: [u8], lines: Int) -> Int {
+  file.size - 128 - if lines > 0 { 5 + 64 * lines } else { 0 }
+}
+
+// The count points outside the file, or to a spot without the marker.
+pub spec fn misses_marker(file: [u8], lines: Int) -> Bool {
+  start = step_back(file, lines)
+  lines > 0 and (start < 0 or file[start..start + 5] != "COMNT".bytes)
+}
+
+// The record's file size points at an end-of-file mark among the supposed comments.
+pub spec fn overlaps_artwork(file: [u8], lines: Int) -> Bool {
+  size = record_byte(file, 90)
+    + 0x100 * record_byte(file, 91)
+    + 0x1_0000 * record_byte(file, 92)
+    + 0x100_0000 * record_byte(file, 93)
+  step_back(file, lines) < size < file.size - 128 and file[size] == 0x1a
+}
+
+pub spec fn is_bad_count(file: [u8], lines: Int) -> Bool {
+  misses_marker(file, lines) or overlaps_artwork(file, lines)
+}
+
+pub spec fn is_damaged(file: [u8]) -> Bool { is_bad_count(file, count(file)) }
+
+// How many of the file's first bytes may be artwork. With a damaged count, that's all but the
+// record.
+pub spec fn artwork_size(file: [u8]) -> Int {
+  if not has_record(file) { return file.size }
+  if is_damaged(file) { file.size - 128 } else { step_back(file, count(file)) }
+}
+
+pub spec fn keeps_artwork(before: [u8], after: [u8]) -> Bool {
+  size = artwork_size(before)
+  0 <= size <= after.size and after[..size] == before[..size]
+}
+
+// After the artwork there's one record and the comments that it counts, and nothing more but the
+// end-of-file mark that comes with a new record.
+pub spec fn has_one_record(before: [u8], after: [u8]) -> Bool {
+  if not has_record(after) { return false }
+  if is_damaged(before) { return after.size == before.size }
+
+  new_mark_size = if has_record(before) { 0 } else { 1 }
+  not misses_marker(after, count(after))
+    and step_back(after, count(after)) == artwork_size(before) + new_mark_size
+}
