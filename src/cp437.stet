@@ -29,6 +29,8 @@ pub fn decode(bytes: [u8]) -> Text {
 
 // Control codes are refused, since a zero byte ends a field and 0x1A ends a file for old readers.
 pub fn encode_char(char: Char) -> u8? {
+  claim if result is some(byte) { byte >= 0x20 and decode_byte(byte) == char }
+
   if char is ' '..='~' { return u8(Int(char)) }
   u8(0x80 + try upper_half.find(char))
 }

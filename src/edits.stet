@@ -27,6 +27,25 @@ pub fn apply(file: [u8], changes: Changes) -> List<u8> {
   claim if succeeds { rules.has_one_record(file, result) }
   claim if rules.is_damaged(file) and changes.comments != CommentChanges {} { fails Damage }
   claim if rules.has_other_version(file) { fails }
+  claim succeeds == can_apply(file, changes)
+  claim if succeeds { holds_credits(result, changes.credits) }
+  claim if succeeds and changes.comments != CommentChanges {} {
+    holds_comments(rules.comments(file), rules.comments(result), changes.comments)
+  }
+
+  // Nothing else in the metadata changes.
+  claim if succeeds and rules.has_record(file) {
+    every offset in 0..128 {
+      offset == 104
+        or is_asked_for(changes.credits, offset)
+        or rules.record_byte(result, offset) == rules.record_byte(file, offset)
+    }
+  }
+
+  claim if succeeds and rules.has_record(file) and changes.comments == CommentChanges {} {
+    rules.count(result) == rules.count(file)
+      and result[..file.size - 128] == file[..file.size - 128]
+  }
 
   var edited = with_record(file)
   set_credits(edit edited, changes.credits)
@@ -64,8 +83,9 @@ fn with_record(file: [u8]) -> List<u8> {
 fn set_credits(edit file: List<u8>, credits: [Credit]) {
   require file.size >= record_size
   claim file.size == (old file).size
+  claim holds_credits(file, credits)
   claim every at in 0..file.size {
-    if not file.size - 121 <= at < file.size - 38 { file[at] == (old file)[at] }
+    is_asked_for(credits, at - (file.size - 128)) or file[at] == (old file)[at]
   }
 
   for credit in credits {
@@ -93,9 +113,9 @@ fn change_comments(edit file: List<u8>, changes: CommentChanges) {
 }
 
 fn changed_lines(stored: [u8], changes: CommentChanges) -> List<u8> {
-  claim if succeeds {
-    result.size == (if changes.clear { 0 } else { stored.size }) + 64 * changes.additions.size
-  }
+  require stored.size % line_size == 0
+  claim succeeds == has_valid_numbers(stored, changes)
+  claim if succeeds { holds_comments(stored, result, changes) }
 
   var lines = if changes.clear { List<u8>() } else { copy stored }
   for correction in changes.corrections {
@@ -106,4 +126,56 @@ fn changed_lines(stored: [u8], changes: CommentChanges) -> List<u8> {
 
   for line in changes.additions { lines.extend(line) }
   lines
+}
+
+// The rest of this file is the terms that the claims above use.
+
+spec fn is_asked_for(credits: [Credit], offset: Int) -> Bool {
+  any credit in credits { rules.covers(credit.field, offset) }
+}
+
+// Each credit is stored whole, unless a later one is for the same field.
+spec fn holds_credits(file: [u8], credits: [Credit]) -> Bool {
+  every index, credit in credits {
+    rules.holds_field(file, credit.field, credit.bytes)
+      or any later in index + 1..credits.size { credits[later].field == credit.field }
+  }
+}
+
+spec fn kept_count(stored: [u8], changes: CommentChanges) -> Int {
+  if changes.clear { 0 } else { stored.size / 64 }
+}
+
+spec fn has_valid_numbers(stored: [u8], changes: CommentChanges) -> Bool {
+  every correction in changes.corrections { 1 <= correction.number <= kept_count(stored, changes) }
+}
+
+// Each correction is stored whole, unless a later one is for the same line. Other lines stay.
+spec fn holds_corrections(before: [u8], after: [u8], kept: Int, corrections: [Correction]) -> Bool {
+  are_stored = every index, correction in corrections {
+    rules.holds_line(after, correction.number, correction.line)
+      or any later in index + 1..corrections.size { corrections[later].number == correction.number }
+  }
+
+  are_stored and every at in 0..64 * kept {
+    after.get(at) == before.get(at)
+      or any correction in corrections { correction.number == at / 64 + 1 }
+  }
+}
+
+spec fn holds_comments(before: [u8], after: [u8], changes: CommentChanges) -> Bool {
+  kept = kept_count(before, changes)
+  after.size == 64 * (kept + changes.additions.size)
+    and holds_corrections(before, after, kept, changes.corrections)
+    and every index, line in changes.additions { rules.holds_line(after, kept + index + 1, line) }
+}
+
+spec fn can_apply(file: [u8], changes: Changes) -> Bool {
+  if rules.has_other_version(file) { return false }
+  if changes.comments == CommentChanges {} { return true }
+
+  stored = rules.comments(file)
+  not rules.is_damaged(file)
+    and has_valid_numbers(stored, changes.comments)
+    and kept_count(stored, changes.comments) + changes.comments.additions.size <= 255
 }

@@ -22,6 +22,14 @@ pub type Misfit = too_long(size: Int, width: Int) | no_such_character(Char) | no
 
 // Encodes all of the text and pads it to the width, or fails.
 pub fn write_text(text: Str, width: Size) -> List<u8> {
+  spec chars = text.char_list()
+  claim succeeds == (chars.size <= width and chars.all(char => cp437.encode_char(char) is not none))
+  claim if succeeds {
+    result.size == width and every at in 0..width {
+      if at < chars.size { cp437.encode_char(chars[at]) == result[at] } else { result[at] == ' ' }
+    }
+  }
+
   var field = List<u8>()
   for char in text.char_list() {
     field.push(cp437.encode_char(char) else fail Misfit.no_such_character(char))

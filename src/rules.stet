@@ -1,5 +1,6 @@
 // The format as the claims see it. It repeats the published numbers and calls none of the program's
 // code, so that one slip can't change both.
+import ./layout { Field }
 
 pub spec fn has_sauce_id(file: [u8]) -> Bool {
   file.size >= 128 and file[file.size - 128..file.size - 123] == "SAUCE".bytes
@@ -67,4 +68,32 @@ pub spec fn has_one_record(before: [u8], after: [u8]) -> Bool {
   new_mark_size = if has_record(before) { 0 } else { 1 }
   not misses_marker(after, count(after))
     and step_back(after, count(after)) == artwork_size(before) + new_mark_size
+}
+
+// A field's first offset in the record, and the one after its last.
+pub spec fn span(field: Field) -> (Int, Int) {
+  match field {
+    :title => (7, 42)
+    :author => (42, 62)
+    :group => (62, 82)
+    :date => (82, 90)
+  }
+}
+
+pub spec fn covers(field: Field, offset: Int) -> Bool { span(field).0 <= offset < span(field).1 }
+
+pub spec fn holds_field(file: [u8], field: Field, bytes: [u8]) -> Bool {
+  file.size >= 128
+    and file[file.size - 128 + span(field).0..file.size - 128 + span(field).1] == bytes
+}
+
+// The comment lines, end to end.
+pub spec fn comments(file: [u8]) -> [u8] {
+  start = file.size - 128 - 64 * count(file)
+  if start < 0 { [] } else { file[start..file.size - 128] }
+}
+
+// Lines are numbered from 1.
+pub spec fn holds_line(lines: [u8], number: Int, line: [u8]) -> Bool {
+  1 <= number and 64 * number <= lines.size and lines[64 * (number - 1)..64 * number] == line
 }
