@@ -18,6 +18,10 @@ type Files = List<cli.File> where it.size > 0
 
 Command is cli.Cli
 
+// Files are only written by io.update, which replaces one in a single step and takes turns with
+// other runs.
+claim never uses files except [files.read, io.update]
+
 const exit_damaged: u8 = 1
 const exit_bad_command: u8 = 2  // cli.report returns this too.
 const exit_file_error: u8 = 3
@@ -37,6 +41,8 @@ fn report_file_error(error: io.Error) -> u8 {
 }
 
 fn show(file: cli.File) -> u8 {
+  claim never uses files except [files.read]
+
   contents = io.read(file.path()) catch e { return report_file_error(e) }
   found = layout.find_record(contents) catch UnknownVersion(e) {
     return complain(exit_damaged, file, report.unknown_version(e))

@@ -1,5 +1,7 @@
 // These tests run the real main on a simulated machine.
-import server/scenarios { CommandResult, read_file_bytes, run_command, write_file }
+import server/scenarios {
+  CommandResult, check_all_or_nothing, check_concurrent, read_file_bytes, run_command, write_file,
+}
 import ./samples { Sample, art, comment_block }
 
 // Runs a test's commands on a machine that has one file, a.ans.
@@ -280,5 +282,109 @@ test "show points out comments that a count of 0 may be hiding" with scenarios {
       stdout: shown_credits,
       stderr: "sauce: a.ans: note: the comment count is 0, but a count of 1 would reach a COMNT marker\n",
     }
+  })
+}
+
+table Concurrent | arguments: Str {
+  show           | "show a.ans"
+  title          | "set a.ans --title Wyrm"
+  comment        | "set a.ans --add-comment More"
+  repair         | "repair a.ans --comment-count 1"
+}
+
+test "two commands at once act as if one ran after the other" with scenarios {
+  set_time_limit(120s)
+  contents = each(concat([art]), Sample { count: 9 }.file(["First"]))
+  (first, second) = (each(Concurrent.all), each(Concurrent.all))
+  with_file(contents, () => check_concurrent(first.arguments, second.arguments))
+}
+
+test "whatever fails, set leaves the old file or the new one" with scenarios {
+  with_file(each(concat([art]), Sample { count: 2 }.file(["First", "Second"])), () => {
+    check_all_or_nothing("set a.ans --title Wyrm --clear-comments --add-comment Only")
+  })
+}
+
+test "whatever fails, repair leaves the old file or the new one" with scenarios {
+  with_file(Sample { count: 9 }.file(["First"]), () => {
+    check_all_or_nothing("repair a.ans --comment-count 1")
+  })
+}
+
+// Artwork is drawn from these, so that it often looks like metadata. If it ends with a marker and a
+// row, a count of 1 lands on that marker.
+table Piece | text: Str {
+  marker    | "COMNT"
+  id        | "SAUCE00"
+  mark      | "\u{1a}"
+  zero      | "\u{0}"
+  row       | "###############################################################"
+}
+
+table Word | text: Str {
+  blank    | ""
+  name     | "Wyrm"
+  marker   | "COMNT"
+  id       | "SAUCE00"
+}
+
+type Number = Int where 0 <= it <= 4
+type Step = title(Word) | add(Word) | replace(Number, Word) | clear
+
+test "a run of edits matches a simple model" (pieces: List<Piece>, steps: List<Step>)
+    with scenarios {
+  artwork = pieces.map(piece => piece.text).join("")
+  var sample = Sample { file_size: u32(artwork.size) }, comments = List<Str>()
+  with_file(concat([artwork, "\u{1a}", sample.record()]), () => {
+    for step in steps {
+      var exit_code = 0
+      option = match step {
+        :title(word) => {
+          sample.title = word.text
+          "--title '{word.text}'"
+        }
+        :add(word) => {
+          if comments.size < 255 { comments.push(word.text) } else { exit_code = 2 }
+          "--add-comment '{word.text}'"
+        }
+        :replace(number, word) => {
+          if 1 <= number <= comments.size {
+            comments[number - 1] = word.text
+          } else {
+            exit_code = 2
+          }
+
+          "--replace-comment {number} '{word.text}'"
+        }
+        :clear => {
+          comments.clear()
+          "--clear-comments"
+        }
+      }
+
+      sample.count = u8(comments.size)
+      expect run_command("set a.ans {option}").exit_code == exit_code
+      expect saved() == concat([artwork, "\u{1a}", comment_block(comments), sample.record()])
+    }
+  })
+}
+
+test "no corrupt count costs any artwork" (pieces: List<Piece>, count: Number) with scenarios {
+  artwork = pieces.map(piece => piece.text).join("")
+  record = Sample { file_size: u32(artwork.size), count: u8(count) }.record()
+  with_file(concat([artwork, "\u{1a}", record]), () => {
+    expect run_command("set a.ans --clear-comments").exit_code == if count == 0 { 0 } else { 1 }
+    expect saved() == concat([artwork, "\u{1a}", record])
+  })
+}
+
+test "show copes with any damaged byte" (position: u16, byte: u8) with scenarios {
+  var contents = Sample { count: 1 }.file(["First"])
+  contents[Int(position) % contents.size] = byte
+  with_file(contents, () => {
+    shown = run_command("show a.ans")
+    expect shown.exit_code == 0 or shown.exit_code == 1
+    expect (shown.stdout + shown.stderr).char_list()
+      .all(c => c == '\n' or not c.is_unsafe_to_print())
   })
 }
