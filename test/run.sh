@@ -28,3 +28,61 @@ expect_text err 'no such file or folder'
 expect_exit 2 "$PROGRAM" show
 expect_exit 0 "$PROGRAM" --help
 expect_text out usage
+
+# A first edit, in code page 437 whatever the terminal's encoding is.
+cp plain.ans art.ans
+chmod 640 art.ans
+expect_exit 0 "$PROGRAM" set art.ans --title 'Café ░▒▓' --date 1996-02-29 --add-comment=-=Hi=-
+{
+  printf 'Hello\r\n\032COMNT%-64s' -=Hi=-
+  printf 'SAUCE00Caf\202 \260\261\262%67s19960229\007' ''
+  head -c 13 /dev/zero
+  printf '\001'
+  head -c 23 /dev/zero
+} > expected
+cmp expected art.ans
+ls -l art.ans | grep -q '^-rw-r-----'
+
+# Bytes that aren't text are refused.
+expect_exit 2 "$PROGRAM" set art.ans --title "$(printf 'Caf\202')"
+cmp expected art.ans
+
+# An edit through a link changes the file that it leads to.
+mkdir pack
+cp plain.ans pack/linked.ans
+ln -s pack/linked.ans link.ans
+expect_exit 0 "$PROGRAM" set link.ans --author Ann
+test -L link.ans
+expect_exit 0 "$PROGRAM" show pack/linked.ans
+expect_text out Ann
+expect_exit 3 "$PROGRAM" set pack --author Ann
+
+# Edits at the same time are all kept.
+cp plain.ans busy.ans
+for n in 1 2 3 4 5 6 7 8; do "$PROGRAM" set busy.ans --add-comment "Run $n" & done
+wait
+expect_exit 0 "$PROGRAM" show busy.ans
+test "$(grep -c Run out)" = 8
+
+# Large binary artwork with the most comments, through damage and repair.
+size=50000000
+head -c $size /dev/urandom > large.original
+printf '%128s' '' >> large.original
+size=$((size + 128))
+cp large.original large.bin
+set --
+for n in $(seq 255); do set -- "$@" --add-comment "$(printf '%064d' "$n")"; done
+expect_exit 0 "$PROGRAM" set large.bin "$@"
+cp large.bin large.sound
+
+count_at=$(($(wc -c < large.bin) - 24))
+printf '\007' | dd of=large.bin bs=1 seek=$count_at conv=notrunc 2> /dev/null
+expect_exit 1 "$PROGRAM" set large.bin --clear-comments
+expect_exit 1 "$PROGRAM" show large.bin
+expect_text err '--comment-count 255'
+expect_exit 0 "$PROGRAM" repair large.bin --comment-count 255
+cmp large.sound large.bin
+
+expect_exit 0 "$PROGRAM" set large.bin --clear-comments
+test "$(wc -c < large.bin)" -eq $((size + 129))
+head -c $size large.bin | cmp large.original -
