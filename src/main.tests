@@ -244,6 +244,19 @@ test "a second title is refused, and doesn't replace the first" with scenarios {
   })
 }
 
+test "two texts for one comment line are refused, so neither is dropped" with scenarios {
+  contents = Sample { count: 1 }.file(["First"])
+  with_file(contents, () => {
+    expect run_command("set a.ans --replace-comment 1 One --replace-comment 1 Two")
+      == CommandResult {
+        exit_code: 2,
+        stderr: "sauce: --replace-comment names one line twice (see --help)\n",
+      }
+
+    expect saved() == contents
+  })
+}
+
 test "repair restores the true count, and refuses one that misses the marker" with scenarios {
   comments = ["First", "Second"]
   with_file(Sample { count: u8(each(0, 1, 2, 200)) }.file(comments), () => {

@@ -12,10 +12,14 @@ pub data SetOptions {
   clear_comments: Bool,                // remove the old comments
   replace_comment: List<(Int, Text)>,  // rewrite comment line N, counting from 1
   add_comment: List<Text>,             // add a comment line of up to 64 characters
-}
+} where has_distinct_numbers(replace_comment), "--replace-comment names one line twice"
 
 pub SetOptions is cli.Cli {
   date as "--date DATE", replace_comment as "--replace-comment N TEXT"
+}
+
+fn has_distinct_numbers(replacements: [(Int, Text)]) -> Bool {
+  Set.of(replacements.map(replacement => replacement.0)).size == replacements.size
 }
 
 pub data RepairOptions {
