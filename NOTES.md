@@ -13,3 +13,11 @@
 
 ## Other rules
 - Only the last 128 bytes can be the record. An older record further up, or one with padding after it, counts as artwork.
+- A new record comes after a new end-of-file mark, even if the artwork ends with one. It has the data type "none", blank text and the artwork's size, or 0 from 4 GiB up. An existing record's file size is never corrected, and a missing mark is never added.
+- A file whose last 128 bytes start with SAUCE and a version other than 00 is neither interpreted nor edited.
+- A count of 0 is never damage. If a COMNT block seems to be there anyway, `show` notes it, and edits treat it as artwork until the count is repaired.
+- One `set` clears comments first, then replaces lines, and then adds lines, whatever the order of its options. Giving two texts for one field or line is refused.
+- `--date` takes YYYY-MM-DD or CCYYMMDD, and the day has to exist. A stored date that isn't valid is shown as it is and marked, and isn't damage.
+- `show` ends a text at its first zero byte, drops trailing spaces, and prints control codes as pictures such as ␛. Control codes can't be typed into a field.
+- `show` carries on past a bad file, and exits with the highest code.
+- An edit reads the whole file, needs about three times its size in memory, and replaces it with a new one. That keeps its permissions and follows a symbolic link, but changes its modification time and leaves other hard links with the old bytes.

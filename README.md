@@ -1,3 +1,50 @@
 # sauce
 
 Shows and corrects the SAUCE 00.5 credits of bulletin board era files, and never changes the artwork.
+
+Build it with `stet build -o tmp/sauce`, and put that program on your PATH.
+
+    sauce set dragon.ans --title 'Dragon ░▒▓' --author Ann --group ACiD --date 1996-02-29
+    sauce set dragon.ans --add-comment 'Drawn for the Lair BBS' --add-comment='-= greets =-'
+    sauce set dragon.ans --replace-comment 1 'Drawn for The Lair'
+    sauce show dragon.ans
+
+That prints:
+
+    dragon.ans
+      title        Dragon ░▒▓
+      author       Ann
+      group        ACiD
+      date         1996-02-29
+      comment 1    Drawn for The Lair
+      comment 2    -= greets =-
+
+`show` takes any number of files. `set` edits one in place, and adds a record if it has none. Empty text blanks a field, and `--clear-comments` removes the comments. Join text that starts with a dash to its option by `=`.
+
+A title holds 35 characters, an author or a group 20, and each of up to 255 comment lines 64. Text is stored in code page 437. If it's too long, or has a character that can't be stored, the whole command is refused.
+
+## A damaged comment count
+If the count points outside the file, to a spot without the COMNT marker, or to a COMNT that the record's file size puts inside the artwork, `show` says so and lists the counts that would fit. You can still set the title, author, group and date, but comment edits are refused until you choose a count:
+
+    sauce repair dragon.ans --comment-count 2
+
+A repair changes only the count's byte, and refuses a count that would itself be damaged. A count of 0 always fits, and keeps everything before the record as artwork. Look at the comments with `show` afterward, since a later comment edit treats those lines as comments.
+
+| Exit code | Meaning |
+|-|-|
+| 0 | Done. That includes showing a file with no record, and setting the credits of a damaged one. |
+| 1 | The file's count is damaged, or its record has an unknown version. Nothing was changed. |
+| 2 | The command is wrong, or asks for something that doesn't fit. Nothing was changed. |
+| 3 | A file couldn't be read or saved. |
+
+## What's proved, and what's tested
+Proved, for every file, of the bytes that an edit or a repair works out:
+- The artwork is kept byte for byte. The artwork is all that comes before the comment block, or before the record if the count is 0 or damaged, or the whole file if there's no record.
+- After the artwork come one record and the comments that it counts. A record is only added to a file that has none.
+- Comment edits are refused if the count is damaged. An edit is otherwise refused only for an unknown version, a line number that doesn't exist or more than 255 comments.
+- New fields and comment lines are stored whole. The other comment lines and the rest of the record, including the type-specific fields and the font, keep their bytes.
+- A repair changes only the count.
+
+It's also proved that encoding a text either keeps every character or refuses it, and that `show` never writes a file.
+
+Only tested: turning options into edits, dates, the code page's table, a new record's other fields, all that's printed, and saving. Saving is tested with simulated kills, power cuts, disk failures and two commands at once.
