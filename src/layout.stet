@@ -103,13 +103,17 @@ pub fn counts_with_marker(file: [u8]) -> List<u8> {
 }
 
 // Artwork can spell COMNT too. The record's file size is often stale, so it only counts against a
-// marker when an end-of-file mark bears it out.
+// marker when it points at something that can follow artwork: an end-of-file mark, another marker
+// or the record.
 fn artwork_goes_past(file: [u8], start: Size) -> Bool {
   require file.size >= record_size
 
   record_start = file.size - record_size
   stated_end = Int(file.load_le32(record_start + file_size_offset))
-  start < stated_end < record_start and file[stated_end] == end_of_file_mark
+  if not start < stated_end <= record_start { return false }
+
+  rest = file[stated_end..record_start]
+  rest.is_empty() or rest[0] == end_of_file_mark or rest.starts_with(comment_marker)
 }
 
 // What comes before the record. `body` is the artwork and its end-of-file mark, if it has one.

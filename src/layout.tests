@@ -30,9 +30,29 @@ test "a count that lands on COMNT in the artwork is damage" {
   expect split(file) fails Damage { count: 1, problem: :inside_artwork }
 }
 
-test "a wrong file size alone isn't damage" {
-  file = Sample { count: 1, file_size: u32(each(0..220)) }.file(["First"])
-  expect split(file).body == "{art}\u{1a}".bytes
+test "that's damage too if the artwork has no end-of-file mark" {
+  drawing = "{each(art, "{art}\u{1a}")}COMNT{"#".repeat(64)}"
+  file = concat([drawing, Sample { count: 1, file_size: u32(drawing.size) }.record()])
+  expect split(file) fails Damage { count: 1, problem: :inside_artwork }
+}
+
+test "and if the real comments come straight after the artwork" {
+  drawing = "{art}COMNT{"#".repeat(59)}"
+  record = Sample { count: 2, file_size: u32(drawing.size) }.record()
+  file = concat([drawing, comment_block(["First"]), record])
+  expect split(file) fails Damage { count: 2, problem: :inside_artwork }
+  expect counts_with_marker(file) == [1]
+}
+
+test "a wrong file size alone isn't damage, unless it makes artwork of all the comments" {
+  file_size = each(0..220)
+  file = Sample { count: 1, file_size: u32(file_size) }.file(["First"])
+  if file_size == file.size - 128 {
+    // These very bytes could be artwork with a right size and a wrong count.
+    expect split(file) fails Damage { count: 1, problem: :inside_artwork }
+  } else {
+    expect split(file).body == "{art}\u{1a}".bytes
+  }
 }
 
 expect blank_record(0xffff_ffff).le32(90) == 0xffff_ffff

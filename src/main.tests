@@ -391,6 +391,22 @@ test "no corrupt count costs any artwork" (pieces: List<Piece>, count: Number) w
   })
 }
 
+// For each thing that can follow the artwork, one of these sizes has a count land on its COMNT.
+test "no corrupt count costs any artwork, whatever follows it" with scenarios {
+  artwork = "{art}COMNT{"#".repeat(each(58, 59, 63, 64, 128))}"
+  body = artwork + each("", "\u{1a}")
+  comments = List.filled(each(0, 1), "Real"[..])
+  count = each(1, 2, 3)
+  sample = Sample { file_size: u32(artwork.size), count: u8(count) }
+  contents = concat([body, comment_block(comments), sample.record()])
+  with_file(contents, () => {
+    is_right = count == comments.size
+    expect run_command("set a.ans --clear-comments").exit_code == if is_right { 0 } else { 1 }
+    expect saved()
+      == if is_right { concat([body, Sample { ..sample, count: 0 }.record()]) } else { contents }
+  })
+}
+
 test "show copes with any damaged byte" (position: u16, byte: u8) with scenarios {
   var contents = Sample { count: 1 }.file(["First"])
   contents[Int(position) % contents.size] = byte

@@ -32,13 +32,27 @@ pub spec fn misses_marker(file: [u8], lines: Int) -> Bool {
   lines > 0 and (start < 0 or file[start..start + 5] != "COMNT".bytes)
 }
 
-// The record's file size points at an end-of-file mark among the supposed comments.
-pub spec fn overlaps_artwork(file: [u8], lines: Int) -> Bool {
-  size = record_byte(file, 90)
+// The record's file size, which is the artwork's size if it's right.
+pub spec fn stated_size(file: [u8]) -> Int {
+  record_byte(file, 90)
     + 0x100 * record_byte(file, 91)
     + 0x1_0000 * record_byte(file, 92)
     + 0x100_0000 * record_byte(file, 93)
-  step_back(file, lines) < size < file.size - 128 and file[size] == 0x1a
+}
+
+// Artwork of this size would be followed by the record, an end-of-file mark or a comment marker.
+pub spec fn could_end_artwork(file: [u8], size: Int) -> Bool {
+  record_start = file.size - 128
+  if not 0 <= size <= record_start { return false }
+
+  size == record_start
+    or file[size] == 0x1a
+    or (size + 5 <= record_start and file[size..size + 5] == "COMNT".bytes)
+}
+
+// By the record's file size, the artwork goes on past the start of the supposed comments.
+pub spec fn overlaps_artwork(file: [u8], lines: Int) -> Bool {
+  step_back(file, lines) < stated_size(file) and could_end_artwork(file, stated_size(file))
 }
 
 pub spec fn is_bad_count(file: [u8], lines: Int) -> Bool {
