@@ -11,12 +11,14 @@
 4. What I type is stored whole, or refused. It's never cut.
 5. Whatever I didn't ask to change stays byte for byte, including the type-specific fields and the font.
 6. An edit happens completely or not at all, even if it's refused, the disk fails or another edit runs beside it.
+7. If my file was sound before an edit, it's sound after it.
 
 ## Other rules
 - Only the last 128 bytes can be the record. An older record further up, or one with padding after it, counts as artwork.
 - A new record comes after a new end-of-file mark, even if the artwork ends with one. It has the data type "none", blank text and the artwork's size, or 0 from 4 GiB up. An existing record's file size is never corrected, and a missing mark is never added.
 - A file whose last 128 bytes start with SAUCE and a version other than 00 is neither interpreted nor edited.
 - A count of 0 is never damage. If a COMNT block seems to be there anyway, `show` notes it, and edits treat it as artwork until the count is repaired.
+- A comment edit is refused, with exit code 2, if the record's wrong file size would make the new comments look like artwork. That happens if it points just past their last line, or at a COMNT in their text. Another number of lines, or other wording, gets around it.
 - One `set` clears comments first, then replaces lines, and then adds lines, whatever the order of its options. Giving two texts for one field or line is refused.
 - `--date` takes YYYY-MM-DD or CCYYMMDD, and the day has to exist. A stored date that isn't valid is shown as it is and marked, and isn't damage.
 - `show` ends a text at its first zero byte, drops trailing spaces, and prints control codes as pictures such as ␛. Control codes can't be typed into a field.

@@ -19,15 +19,23 @@ pub data CommentChanges {
 
 pub data Changes { credits: List<Credit> = [], comments: CommentChanges = CommentChanges {} }
 
-pub type CommentError = no_such_comment(number: Int) | too_many(count: Int)
+pub type CommentError = no_such_comment(number: Int) | too_many(count: Int) | stale_size
 
 // Makes all of the changes, after adding a record if the file has none.
 pub fn apply(file: [u8], changes: Changes) -> List<u8> {
   claim if succeeds { rules.keeps_artwork(file, result) }
   claim if succeeds { rules.has_one_record(file, result) }
   claim if rules.is_damaged(file) and changes.comments != CommentChanges {} { fails Damage }
+  claim if succeeds { rules.is_damaged(result) == rules.is_damaged(file) }
   claim if rules.has_other_version(file) { fails }
-  claim succeeds == can_apply(file, changes)
+  claim if not can_apply(file, changes) { fails }
+  claim if can_apply(file, changes) and changes.comments == CommentChanges {} { succeeds }
+  claim if can_apply(file, changes) and changes.comments != CommentChanges {} {
+    if changed_lines(rules.comments(file), changes.comments) returns lines {
+      fails == rules.size_would_overlap(file, lines)
+    }
+  }
+
   claim if succeeds { holds_credits(result, changes.credits) }
   claim if succeeds and changes.comments != CommentChanges {} {
     holds_comments(rules.comments(file), rules.comments(result), changes.comments)
@@ -110,6 +118,9 @@ fn change_comments(edit file: List<u8>, changes: CommentChanges) {
   if count > 0 { file.extend(layout.comment_marker) }
   file.extend(lines)
   file.extend(record)
+
+  // A stale file size can fall among the new comments, and the next edit would call that damage.
+  if layout.check_count(file, count) is not none { fail CommentError.stale_size }
 }
 
 fn changed_lines(stored: [u8], changes: CommentChanges) -> List<u8> {

@@ -237,6 +237,20 @@ test "a damaged count refuses every comment edit, and the rest of that command" 
   })
 }
 
+test "a comment edit that would leave the file looking damaged is refused" with scenarios {
+  reason = "the record's file size is wrong, and would make these comments look like artwork"
+
+  // The comment block starts at 15, so its first line runs from 20 to 84.
+  (file_size, text) = each((u32(84), "One"), (u32(20), "COMNT"))
+  with_file(Sample { file_size }.file(), () => {
+    expect_refused("set a.ans --title Wyrm --add-comment {text}", 2, reason)
+
+    expect run_command("set a.ans --add-comment '' --add-comment {text}") == CommandResult {}
+    expect saved() == Sample { file_size, count: 2 }.file(["", text])
+    expect run_command("show a.ans").exit_code == 0
+  })
+}
+
 test "a second title is refused, and doesn't replace the first" with scenarios {
   with_file(art, () => {
     expect run_command("set a.ans --title One --title Two").exit_code == 2

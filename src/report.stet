@@ -61,6 +61,8 @@ pub fn comment_error(problem: CommentError) -> Text {
   match problem {
     :no_such_comment(number) => "there's no comment {number}"
     :too_many(count) => "that makes {count} comments, and only {u8.max_value()} fit"
+    :stale_size =>
+      "the record's file size is wrong, and would make these comments look like artwork"
   }
 }
 

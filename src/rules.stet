@@ -84,6 +84,17 @@ pub spec fn has_one_record(before: [u8], after: [u8]) -> Bool {
     and step_back(after, count(after)) == artwork_size(before) + new_mark_size
 }
 
+// If these lines became a sound file's comments, its file size would make them look like artwork.
+pub spec fn size_would_overlap(file: [u8], lines: [u8]) -> Bool {
+  block = "COMNT".bytes + lines
+  at = stated_size(file) - artwork_size(file)
+  if not (has_record(file) and lines.size > 0 and 0 < at <= block.size) { return false }
+
+  at == block.size
+    or block[at] == 0x1a
+    or (at + 5 <= block.size and block[at..at + 5] == "COMNT".bytes)
+}
+
 // A field's first offset in the record, and the one after its last.
 pub spec fn span(field: Field) -> (Int, Int) {
   match field {
