@@ -36,6 +36,10 @@ pub fn apply(file: [u8], changes: Changes) -> List<u8> {
     }
   }
 
+  claim if fails CommentError.stale_size {
+    rules.has_record(file) and rules.stated_size(file) > rules.artwork_size(file)
+  }
+
   claim if succeeds { holds_credits(result, changes.credits) }
   claim if succeeds and changes.comments != CommentChanges {} {
     holds_comments(rules.comments(file), rules.comments(result), changes.comments)
@@ -55,6 +59,18 @@ pub fn apply(file: [u8], changes: Changes) -> List<u8> {
       and result[..file.size - 128] == file[..file.size - 128]
   }
 
+  // A new record comes after a mark, and is blank but for what was asked for and the artwork's
+  // size.
+  claim if succeeds and not rules.has_record(file) {
+    result[file.size] == 0x1a
+      and rules.stated_size(result) == (if file.size <= 0xffff_ffff { file.size } else { 0 })
+      and (changes.comments != CommentChanges {} or rules.count(result) == 0)
+      and (every offset in 7..90 {
+        is_asked_for(changes.credits, offset) or rules.record_byte(result, offset) == ' '
+      })
+      and every offset in 94..128 { offset == 104 or rules.record_byte(result, offset) == 0 }
+  }
+
   var edited = with_record(file)
   set_credits(edit edited, changes.credits)
   if changes.comments != CommentChanges {} { change_comments(edit edited, changes.comments) }
@@ -67,7 +83,10 @@ pub data NoRecord {}
 // repair can be corrected by another.
 pub fn repair(file: [u8], count: u8) -> List<u8> {
   claim succeeds == (rules.has_record(file) and not rules.is_bad_count(file, count))
-  claim if succeeds { rules.keeps_artwork(file, result) }
+  claim if succeeds {
+    rules.keeps_artwork(file, result) and not rules.is_damaged(result)
+  }
+
   claim if succeeds {
     result == file[..file.size - 24] + [count] + file[file.size - 23..]
   }
