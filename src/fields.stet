@@ -20,15 +20,38 @@ pub fn read_date(field: [u8]) -> Date? {
 // Why text can't be stored.
 pub type Misfit = too_long(size: Int, width: Int) | no_such_character(Char) | not_a_date
 
+pub spec fn can_spell(text: Str, width: Int) -> Bool {
+  chars = text.chars.remaining()
+  chars.size <= width and chars.all(char => cp437.encode_char(char) is not none)
+}
+
+pub spec fn is_date(text: Str) -> Bool {
+  text.is_empty() or Date.parse(text) is not none or read_date(text) is not none
+}
+
+// The field is all of the text's characters, in order, and then spaces.
+pub spec fn spells(field: [u8], text: Str) -> Bool {
+  chars = text.chars.remaining()
+  chars.size <= field.size and every at in 0..field.size {
+    if at < chars.size { cp437.encode_char(chars[at]) == field[at] } else { field[at] == ' ' }
+  }
+}
+
+// The field is the date's digits as they were typed, or is blank if nothing was.
+pub spec fn spells_date(field: [u8], text: Str) -> Bool {
+  typed = text.bytes
+  match typed.size {
+    0 => field == "        ".bytes
+    8 => field == typed
+    10 => typed[4] == '-' and typed[7] == '-' and field == typed[..4] + typed[5..7] + typed[8..]
+    else => false
+  }
+}
+
 // Encodes all of the text and pads it to the width, or fails.
 pub fn write_text(text: Str, width: Size) -> List<u8> {
-  spec chars = text.char_list()
-  claim succeeds == (chars.size <= width and chars.all(char => cp437.encode_char(char) is not none))
-  claim if succeeds {
-    result.size == width and every at in 0..width {
-      if at < chars.size { cp437.encode_char(chars[at]) == result[at] } else { result[at] == ' ' }
-    }
-  }
+  claim succeeds == can_spell(text, width)
+  claim if succeeds { result.size == width and spells(result, text) }
 
   var field = List<u8>()
   for char in text.char_list() {
@@ -42,9 +65,14 @@ pub fn write_text(text: Str, width: Size) -> List<u8> {
 
 // Takes YYYY-MM-DD, or CCYYMMDD as it's stored. Empty text makes a blank date.
 pub fn write_date(text: Str) -> List<u8> {
-  is_valid = text.is_empty() or Date.parse(text) is not none or read_date(text) is not none
-  if not is_valid { fail Misfit.not_a_date }
-  write_text(text.replace("-", ""), date_width)
+  claim if succeeds { spells_date(result, text) }
+  claim succeeds == is_date(text)
+
+  typed = text.bytes
+  if typed.is_empty() { return List.filled(date_width, u8(' ')) }
+  if read_date(typed) is not none { return copy typed }
+  if Date.parse(typed) is none { fail Misfit.not_a_date }
+  concat([typed[..4], typed[5..7], typed[8..]])
 }
 
 expect write_text("é░", 3) == [0x82, 0xb0, ' ']

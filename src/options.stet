@@ -31,6 +31,9 @@ pub RepairOptions is cli.Cli
 pub data BadOption { name: Text, misfit: Misfit }
 
 pub fn SetOptions.changes(self) -> Changes {
+  claim if succeeds { asks_for(self, result) }
+  claim succeeds == fits(self)
+
   var credits = List<Credit>()
   if @title is some(text) { credits.push(credit(:title, text)) }
   if @author is some(text) { credits.push(credit(:author, text)) }
@@ -62,4 +65,47 @@ fn credit(field: Field, text: Str) -> Credit {
   }
 
   Credit { field, bytes }
+}
+
+// The rest of this file is the terms that the claims above use.
+
+pub spec fn typed_text(options: SetOptions, field: Field) -> Text? {
+  match field {
+    :title => options.title
+    :author => options.author
+    :group => options.group
+    :date => options.date
+  }
+}
+
+pub spec fn spells_credit(bytes: [u8], field: Field, text: Str) -> Bool {
+  if field == :date { fields.spells_date(bytes, text) } else { fields.spells(bytes, text) }
+}
+
+// There's a change for each text that was typed, with its own field or line, and no other change.
+pub spec fn asks_for(options: SetOptions, changes: Changes) -> Bool {
+  comments = changes.comments
+  (every field: Field {
+    typed_text(options, field) is none or any each in changes.credits { each.field == field }
+  })
+    and (every each in changes.credits {
+      typed_text(options, each.field) is some(text) and spells_credit(each.bytes, each.field, text)
+    })
+    and comments.clear == options.clear_comments
+    and comments.corrections.size == options.replace_comment.size
+    and (every index, correction in comments.corrections {
+      (number, text) = options.replace_comment[index]
+      correction.number == number and fields.spells(correction.line, text)
+    })
+    and comments.additions.size == options.add_comment.size
+    and every index, line in comments.additions { fields.spells(line, options.add_comment[index]) }
+}
+
+spec fn fits(options: SetOptions) -> Bool {
+  (if options.title is some(text) { fields.can_spell(text, 35) } else { true })
+    and (if options.author is some(text) { fields.can_spell(text, 20) } else { true })
+    and (if options.group is some(text) { fields.can_spell(text, 20) } else { true })
+    and (if options.date is some(text) { fields.is_date(text) } else { true })
+    and (every replacement in options.replace_comment { fields.can_spell(replacement.1, 64) })
+    and every text in options.add_comment { fields.can_spell(text, 64) }
 }
