@@ -1,7 +1,12 @@
-// What must never happen to a user's file. The claims in edits.stet take the program's word for
-// which counts are damaged. These start from the true artwork, and let the count be anything.
+// What must never happen to a user's file.
 import ./edits { Changes, CommentError }
-import ./layout
+import ./fields
+import ./layout { Field }
+import ./options { SetOptions }
+import ./rules
+
+// The claims in edits.stet take the program's word for which counts are damaged. These start from
+// the true artwork, and let the count be anything.
 
 // The file is this artwork, any end-of-file mark and comments, and a record that has its size.
 spec fn wraps(file: [u8], artwork: [u8]) -> Bool {
@@ -54,4 +59,50 @@ spec fn has_true_count(file: [u8], artwork: [u8]) -> Bool {
   } else {
     block.starts_with("COMNT") and block.size == 5 + 64 * count
   }
+}
+
+// From the options to the edited bytes, no text is cut, dropped or put in another's place.
+pub proof fn typed_text_is_stored(file: [u8], wanted: SetOptions) {
+  claim if wanted.changes() returns changes {
+    if edits.apply(file, changes) returns edited {
+      has_typed_credits(file, edited, wanted) and has_typed_comments(file, edited, wanted)
+    }
+  }
+}
+
+spec fn field_bytes(file: [u8], field: Field) -> [u8] {
+  (start, end) = rules.span(field)
+  if file.size < 128 { [] } else { file[file.size - 128 + start..file.size - 128 + end] }
+}
+
+// Each field has the text that was typed for it, or else what it had.
+spec fn has_typed_credits(before: [u8], after: [u8], wanted: SetOptions) -> Bool {
+  every field: Field {
+    stored = field_bytes(after, field)
+    match options.typed_text(wanted, field) {
+      some(text) => options.spells_credit(stored, field, text)
+      none => not rules.has_record(before) or stored == field_bytes(before, field)
+    }
+  }
+}
+
+spec fn line_spells(lines: [u8], number: Int, text: Str) -> Bool {
+  1 <= number
+    and 64 * number <= lines.size
+    and fields.spells(lines[64 * (number - 1)..64 * number], text)
+}
+
+// The old lines come first, unless they're cleared or replaced, and then the added ones in order.
+spec fn has_typed_comments(before: [u8], after: [u8], wanted: SetOptions) -> Bool {
+  (old_lines, lines) = (rules.comments(before), rules.comments(after))
+  kept = if wanted.clear_comments { 0 } else { old_lines.size / 64 }
+  lines.size == 64 * (kept + wanted.add_comment.size)
+    and (every replacement in wanted.replace_comment {
+      line_spells(lines, replacement.0, replacement.1)
+    })
+    and (every index, text in wanted.add_comment { line_spells(lines, kept + index + 1, text) })
+    and every at in 0..64 * kept {
+      lines.get(at) == old_lines.get(at)
+        or any replacement in wanted.replace_comment { replacement.0 == at / 64 + 1 }
+    }
 }
