@@ -7,6 +7,7 @@ import ./edits { Changes, CommentError, NoRecord }
 import ./layout { Damage, UnknownVersion }
 import ./options { BadOption, RepairOptions, SetOptions }
 import ./report
+import ./rules
 
 // Shows and corrects the SAUCE credits of text art, and never changes the artwork.
 type Command =
@@ -21,6 +22,18 @@ Command is cli.Cli
 // Files are only written by io.update, which replaces one in a single step and takes turns with
 // other runs.
 claim never uses files except [files.read, io.update]
+claim never uses io.update except [set, repair]
+
+// An edit gets the file and the options that were typed.
+claim before set(file, wanted) {
+  any cli.read<Command>(_, _, _, _, _) returned command { command == :set(file, wanted) }
+}
+
+claim before repair(file, count) {
+  any cli.read<Command>(_, _, _, _, _) returned :repair(named, wanted) {
+    named == file and wanted.comment_count == count
+  }
+}
 
 const exit_damaged: u8 = 1
 const exit_bad_command: u8 = 2  // cli.report returns this too.
@@ -42,6 +55,10 @@ fn report_file_error(error: io.Error) -> u8 {
 
 fn show(file: cli.File) -> u8 {
   claim never uses files except [files.read]
+  claim every io.read(path, _) returned bytes {
+    is_bad = rules.is_damaged(bytes) or rules.has_other_version(bytes)
+    path == file.path() and result == if is_bad { 1 } else { 0 }
+  }
 
   contents = io.read(file.path()) catch e { return report_file_error(e) }
   found = layout.find_record(contents) catch UnknownVersion(e) {
@@ -87,6 +104,11 @@ fn refuse(exit_code: u8, file: cli.File, reason: Str) -> u8 {
 }
 
 fn set(file: cli.File, wanted: SetOptions) -> u8 {
+  claim io.update.calls.size <= 1
+  claim before io.update(path, _, _, _) { path == file.path() }
+  claim before edits.apply(_, asked) { options.asks_for(wanted, asked) }
+  claim (result == 0) == (io.update returned _)
+
   changes = wanted.changes() catch BadOption(e) {
     return refuse(exit_bad_command, file, "{e.name} {report.misfit(e.misfit)}")
   }
@@ -97,6 +119,14 @@ fn set(file: cli.File, wanted: SetOptions) -> u8 {
 
   var damage: Damage? = none
   io.update(file.path(), contents => {
+    claim if succeeds {
+      contents is some(before) and result == edits.apply(before, changes)
+    }
+
+    claim if succeeds {
+      contents is some(before) and (damage is not none) == rules.is_damaged(before)
+    }
+
     edited = edits.apply(contents else fail io.error(file.path(), :missing), changes)
     damage = layout.check_count(edited, layout.comment_count(edited))
     edited
@@ -118,7 +148,15 @@ fn set(file: cli.File, wanted: SetOptions) -> u8 {
 }
 
 fn repair(file: cli.File, count: u8) -> u8 {
+  claim io.update.calls.size <= 1
+  claim before io.update(path, _, _, _) { path == file.path() }
+  claim (result == 0) == (io.update returned _)
+
   io.update(file.path(), contents => {
+    claim if succeeds {
+      contents is some(before) and result == edits.repair(before, count)
+    }
+
     edits.repair(contents else fail io.error(file.path(), :missing), count)
   }) catch e {
     return match e {
