@@ -81,6 +81,14 @@ test "show carries on past a file that it can't read" with scenarios {
   })
 }
 
+test "show exits with the highest code, wherever that file comes" with scenarios {
+  with_file(Sample { count: 9 }.file(), () => {
+    write_file("b.ans", art)
+    expect run_command(each("show a.ans b.ans", "show b.ans a.ans")).exit_code == 1
+    expect run_command(each("show a.ans lost.ans", "show lost.ans a.ans")).exit_code == 3
+  })
+}
+
 test "show prints the comments" with scenarios {
   with_file(Sample { count: 3 }.file(["First", "", " Third"]), () => {
     expect run_command("show a.ans") == CommandResult {
@@ -202,6 +210,30 @@ test "comments can be added, replaced and cleared" with scenarios {
   })
 }
 
+test "one command can give every option, in any order" with scenarios {
+  groups = [
+    "--add-comment Four --add-comment Five",
+    "--replace-comment 3 Trois --replace-comment 1 Un",
+    "--date 20000229 --group G",
+    "--author A --title T",
+  ]
+
+  first = each(0..4)
+  with_file(Sample { count: 3 }.file(["One", "Two", "Three"]), () => {
+    expect run_command("set a.ans {groups[first..].join(" ")} {groups[..first].join(" ")}")
+      == CommandResult {}
+    sample = Sample { title: "T", author: "A", group: "G", date: "20000229", count: 5 }
+    expect saved() == sample.file(["Un", "Two", "Trois", "Four", "Five"])
+  })
+}
+
+test "a line that's cleared or added in the same command can't be replaced" with scenarios {
+  with_file(Sample { count: 1 }.file(["One"]), () => {
+    expect_refused("set a.ans --replace-comment 1 x --clear-comments", 2, "there's no comment 1")
+    expect_refused("set a.ans --add-comment Two --replace-comment 2 x", 2, "there's no comment 2")
+  })
+}
+
 test "the other comment lines keep their bytes" with scenarios {
   odd = "Old\u{0}junk\u{1b}"
   with_file(Sample { count: 2 }.file([odd, "Two"]), () => {
@@ -303,6 +335,50 @@ test "repair needs a record" with scenarios {
   })
 }
 
+test "repair leaves another version's record alone, and doesn't create a file" with scenarios {
+  with_file(Sample { version: "01", count: 9 }.file(), () => {
+    reason = "the record has version \"01\", and only 00 is understood"
+    expect_refused("repair a.ans --comment-count 0", 1, reason)
+    expect run_command("repair lost.ans --comment-count 0")
+      == CommandResult { exit_code: 3, stderr: "sauce: lost.ans: no such file or folder\n" }
+    expect read_file_bytes("lost.ans") is none
+  })
+}
+
+test "a count that lands in the artwork is reported, and a repair can't bring it back"
+    with scenarios {
+  artwork = "{art}COMNT{"#".repeat(64)}"
+  sample = Sample { file_size: u32(artwork.size), count: 1 }
+  damage =
+    "a comment count of 1 points to a COMNT that the record's file size puts inside the artwork"
+  with_file(concat([artwork, sample.record()]), () => {
+    expect run_command("show a.ans") == CommandResult {
+      exit_code: 1,
+      stdout: shown_credits,
+      stderr: """
+        sauce: a.ans: damaged: {damage}
+        sauce: a.ans: `sauce repair FILE --comment-count 0` treats everything before the record as artwork
+
+        """,
+    }
+
+    expect_refused("set a.ans --clear-comments", 1, "{damage}, so the artwork's end is unknown")
+    expect run_command("repair a.ans --comment-count 0") == CommandResult {}
+    expect_refused("repair a.ans --comment-count 1", 2, damage)
+    expect run_command("set a.ans --add-comment New") == CommandResult {}
+    expect saved() == concat([artwork, comment_block(["New"]), sample.record()])
+  })
+}
+
+test "a file's name can't send commands to the terminal" with scenarios {
+  with_file(art, () => {
+    write_file("b\u{1b}[2J.ans", Sample { count: 9 }.file())
+    shown = run_command("show 'b\u{1b}[2J.ans' 'lost\u{1b}[2J.ans'")
+    expect shown.stdout.contains("Dragon") and shown.stderr.contains("damaged")
+    expect not (shown.stdout + shown.stderr).contains("\u{1b}")
+  })
+}
+
 test "show points out comments that a count of 0 may be hiding" with scenarios {
   with_file(Sample { count: 0 }.file(["First"]), () => {
     expect run_command("show a.ans") == CommandResult {
@@ -335,6 +411,17 @@ test "whatever fails, set leaves the old file or the new one" with scenarios {
 test "whatever fails, repair leaves the old file or the new one" with scenarios {
   with_file(Sample { count: 9 }.file(["First"]), () => {
     check_all_or_nothing("repair a.ans --comment-count 1")
+  })
+}
+
+test "a full disk is reported, and leaves the file as it was" with scenarios {
+  contents = Sample { count: 0 }.file(["First"])
+  command = each("set a.ans --title Wyrm", "repair a.ans --comment-count 1")
+  with_file(contents, () => {
+    scenarios.main_host().edit_disk((edit disk) => disk.free_bytes = 0)
+    expect run_command(command)
+      == CommandResult { exit_code: 3, stderr: "sauce: a.ans: the disk is full\n" }
+    expect saved() == contents
   })
 }
 
