@@ -1,8 +1,8 @@
 # Notes
 
 ## Open questions about the spec
-- **What if a corrupt count lands on the letters COMNT inside the artwork?** The spec only calls a count damaged if it misses the marker. Here it's also damaged if the record's file size points past that marker, at something that can follow artwork: an end-of-file mark (0x1A), another COMNT or the record itself. Any other wrong file size isn't damage, because old tools often wrote one. If the count lands on COMNT and the size is wrong too, nothing in the file tells the artwork from comments.
-- **What if an old tool counted the comments in the file size?** That file has the same bytes as one whose artwork ends with COMNT and whole lines, and whose count is corrupt. The artwork comes first, so it's called damaged: its credits can be set, but its comments aren't shown or edited, and a repair to 0 keeps them as artwork. Should there be a way to repair the size?
+- **What if a corrupt count lands on the letters COMNT inside the artwork?** The spec only calls a count damaged if it misses the marker. Here it's also damaged if the record's file size points past that marker, at something that can follow artwork: an end-of-file mark (0x1A), another COMNT or the record itself. Any other wrong file size isn't damage, because old tools often wrote one. If the count lands on COMNT and the size is wrong too, nothing in the file tells the artwork from comments. That includes artwork of 4 GiB or more, whose size can't be stored.
+- **What if an old tool counted the comments in the file size?** That file has the same bytes as one whose artwork ends with COMNT and whole lines, and whose count is corrupt. The artwork comes first, so it's called damaged: its credits can be set, but its comments aren't shown or edited, a repair to their count is refused, and a repair to 0 keeps them as artwork. Should there be a way to repair the size?
 
 ## Rules that must always hold
 1. No edit changes, moves or drops a byte of my artwork.

@@ -40,11 +40,21 @@ A repair changes only the count's byte, and refuses a count that would itself be
 ## What's proved, and what's tested
 Proved, for every file, of the bytes that an edit or a repair works out:
 - The artwork is kept byte for byte. The artwork is all that comes before the comment block, or before the record if the count is 0 or damaged, or the whole file if there's no record.
-- After the artwork come one record and the comments that it counts. A record is only added to a file that has none.
-- Comment edits are refused if the count is damaged. An edit is otherwise refused only for an unknown version, a line number that doesn't exist or more than 255 comments.
-- New fields and comment lines are stored whole. The other comment lines and the rest of the record, including the type-specific fields and the font, keep their bytes.
-- A repair changes only the count.
+- If the record's file size is right, no run of edits and repairs costs any artwork, whatever the count says. The artwork has to be followed by an end-of-file mark, a comment block or the record. A record that `sauce` adds has the right size, for artwork under 4 GiB.
+- After the artwork come one record and the comments that it counts. A record is only added to a file that has none, and is blank but for the size and what you typed.
+- Comment edits are refused if the count is damaged. A file whose size and count are both right is never called damaged.
+- A sound file is still sound after an edit. That's checked on every comment edit, which is refused if a wrong file size would make the new comments look like artwork.
+- Otherwise `set` only refuses to work out an edit for text that doesn't fit, a bad date, an unknown version, a line number that doesn't exist or more than 255 comments.
+- Each option's text is stored whole, in its own field or line, and none is dropped. The other comment lines and the rest of the record, including the type-specific fields and the font, keep their bytes.
+- A repair changes only the count, and leaves the file sound.
 
-It's also proved that encoding a text either keeps every character or refuses it, and that `show` never writes a file.
+Proved of the commands:
+- `set` and `repair` save just those bytes, in one update of the file that was named, and report success just if that update succeeded. Nothing else writes a file.
+- `show` gives code 1 to a file that it has read just if its count is damaged or its version is unknown.
 
-Only tested: turning options into edits, dates, the code page's table, a new record's other fields, all that's printed, and saving. Saving is tested with simulated kills, power cuts, disk failures and two commands at once.
+Where the proofs stop:
+- If a corrupt count lands on the letters COMNT in the artwork, and the file size is wrong too, a comment edit takes the rest of the artwork for comments. Nothing in the file shows that.
+- They start at the parsed command line, and end at the standard library's `io.update`. They cover calls that return, and so not running out of memory.
+- They take the code page's table as given. It's tested against the published one, for every character.
+
+Only tested: parsing the command line, refusing a `set` that asks for nothing, which dates exist, all that's printed, the counts that `show` suggests, the program's final exit code, and that a save happens completely or not at all. Saving is tested with simulated kills, power cuts, disk failures and two commands at once.
