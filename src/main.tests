@@ -508,6 +508,20 @@ test "no corrupt count costs any artwork, whatever follows it" with scenarios {
   })
 }
 
+// The count lands on the artwork's COMNT, and the size is no help. But the end-of-file mark is
+// there.
+test "a corrupt count costs no marked artwork when the file size is wrong too" with scenarios {
+  comments = List.filled(each(0, 1), "Real"[..])
+  artwork = "{each(art, "")}COMNT{"#".repeat(if comments.is_empty() { 63 } else { 58 })}"
+  sample = Sample { file_size: u32(each(0, 30, 5000)), count: u8(comments.size + 1) }
+  contents = concat([artwork, "\u{1a}", comment_block(comments), sample.record()])
+  with_file(contents, () => {
+    option = each("--clear-comments", "--replace-comment 1 x", "--add-comment x")
+    expect run_command("set a.ans {option}").exit_code == 1
+    expect saved() == contents
+  })
+}
+
 test "show copes with any damaged byte" (position: u16, byte: u8) with scenarios {
   var contents = Sample { count: 1 }.file(["First"])
   contents[Int(position) % contents.size] = byte
