@@ -39,6 +39,40 @@ pub proof fn no_repair_costs_artwork(file: [u8], artwork: [u8], count: u8) {
   claim if edits.repair(file, count) returns repaired { wraps(repaired, artwork) }
 }
 
+// Old tools often wrote a wrong size, so these let that be wrong too, and rely on the mark.
+
+// The file is this artwork, an end-of-file mark, any comments and a record. The size may be
+// anything that doesn't back up a corrupt count. Such a file could just as well be a good one.
+spec fn marks_end_of(file: [u8], artwork: [u8]) -> Bool {
+  if file.size < artwork.size + 129 { return false }
+
+  comments = file[artwork.size + 1..file.size - 128]
+  record = file[file.size - 128..]
+  file.starts_with(artwork)
+    and file[artwork.size] == 0x1a
+    and (comments.is_empty() or comments.starts_with("COMNT"))
+    and record.starts_with("SAUCE00")
+    and record.le32(90) is some(size)
+    and not points_at_marker(artwork, Int(size))
+}
+
+// A size of 0 usually means that none was stored, so it needs a mark to point at.
+spec fn points_at_marker(artwork: [u8], size: Int) -> Bool {
+  0 <= size < artwork.size
+    and (artwork[size..].starts_with("\u{1a}COMNT")
+      or (size > 0 and artwork[size..].starts_with("COMNT")))
+}
+
+pub proof fn no_edit_costs_marked_artwork(file: [u8], artwork: [u8], changes: Changes) {
+  require marks_end_of(file, artwork)
+  claim if edits.apply(file, changes) returns edited { marks_end_of(edited, artwork) }
+}
+
+pub proof fn no_repair_costs_marked_artwork(file: [u8], artwork: [u8], count: u8) {
+  require marks_end_of(file, artwork)
+  claim if edits.repair(file, count) returns repaired { marks_end_of(repaired, artwork) }
+}
+
 // The opposite harm: a file whose size and count are both right is called damaged, or an edit is
 // refused over its size.
 pub proof fn good_file_is_accepted(file: [u8], artwork: [u8], changes: Changes) {
