@@ -1,7 +1,10 @@
 # Notes
 
 ## Open questions about the spec
-- **What if a corrupt count lands on the letters COMNT inside the artwork?** The spec only calls a count damaged if it misses the marker. Here it's also damaged if the record's file size points past that marker, at something that can follow artwork: an end-of-file mark (0x1A), another COMNT or the record itself. Any other wrong file size isn't damage, because old tools often wrote one. If the count lands on COMNT and the size is wrong too, nothing in the file tells the artwork from comments. That includes artwork of 4 GiB or more, whose size can't be stored.
+- **What if a corrupt count lands on the letters COMNT inside the artwork?** The spec only calls a count damaged if it misses the marker. Here it's also damaged in two more cases. Any other wrong file size isn't damage, because old tools often wrote one.
+  - The record's file size points past that marker, at something that can follow artwork: an end-of-file mark (0x1A), another COMNT or the record itself.
+  - The supposed comments hold an end-of-file mark, as their last byte or just before a COMNT, and the size doesn't say that the artwork ends where they start. A size of 0 only says so if it points at a mark.
+- **Should comments be edited when there's no end-of-file mark before them, and the size is wrong?** They are. If they're really artwork that a corrupt count landed on, that artwork is lost, and nothing in the file tells the two apart. Refusing would save it, but would also lock the real comments of every such file.
 - **What if an old tool counted the comments in the file size?** That file has the same bytes as one whose artwork ends with COMNT and whole lines, and whose count is corrupt. The artwork comes first, so it's called damaged: its credits can be set, but its comments aren't shown or edited, a repair to their count is refused, and a repair to 0 keeps them as artwork. Should there be a way to repair the size?
 
 ## Rules that must always hold
@@ -18,7 +21,7 @@
 - A new record comes after a new end-of-file mark, even if the artwork ends with one. It has the data type "none", blank text and the artwork's size, or 0 from 4 GiB up. An existing record's file size is never corrected, and a missing mark is never added.
 - A file whose last 128 bytes start with SAUCE and a version other than 00 is neither interpreted nor edited.
 - A count of 0 is never damage. If a COMNT block seems to be there anyway, `show` notes it, and edits treat it as artwork until the count is repaired.
-- A comment edit is refused, with exit code 2, if the record's wrong file size would make the new comments look like artwork. That happens if it points just past their last line, or at a COMNT in their text. Another number of lines, or other wording, gets around it.
+- A comment edit is refused, with exit code 2, if the record's wrong file size would make the new comments look like artwork. That happens if it points just past their last line or at a COMNT in their text, or if the edit puts a COMNT straight after an end-of-file mark in an old line. Another number of lines, or other wording, gets around it.
 - One `set` clears comments first, then replaces lines, and then adds lines, whatever the order of its options. Giving two texts for one field or line is refused.
 - `--date` takes YYYY-MM-DD or CCYYMMDD, and the day has to exist. A stored date that isn't valid is shown as it is and marked, and isn't damage.
 - `show` ends a text at its first zero byte, drops trailing spaces, and prints control codes as pictures such as ␛. Control codes can't be typed into a field.

@@ -24,7 +24,7 @@ That prints:
 A title holds 35 characters, an author or a group 20, and each of up to 255 comment lines 64. Text is stored in code page 437. If it's too long, or has a character that can't be stored, the whole command is refused.
 
 ## A damaged comment count
-If the count points outside the file, to a spot without the COMNT marker, or to a COMNT that the record's file size puts inside the artwork, `show` says so and lists the counts that would fit. You can still set the title, author, group and date, but comment edits are refused until you choose a count:
+If the count points outside the file, to a spot without the COMNT marker, or to a COMNT that the record's file size or the end-of-file mark puts inside the artwork, `show` says so and lists the counts that would fit. You can still set the title, author, group and date, but comment edits are refused until you choose a count:
 
     sauce repair dragon.ans --comment-count 2
 
@@ -41,8 +41,9 @@ A repair changes only the count's byte, and refuses a count that would itself be
 Proved, for every file, of the bytes that an edit or a repair works out:
 - The artwork is kept byte for byte. The artwork is all that comes before the comment block, or before the record if the count is 0 or damaged, or the whole file if there's no record.
 - If the record's file size is right, no run of edits and repairs costs any artwork, whatever the count says. The artwork has to be followed by an end-of-file mark, a comment block or the record. A record that `sauce` adds has the right size, for artwork under 4 GiB.
+- If the artwork is followed by an end-of-file mark, and then by the comments or the record, that holds with a wrong size too, unless the size also points at a COMNT in the artwork.
 - After the artwork come one record and the comments that it counts. A record is only added to a file that has none, and is blank but for the size and what you typed.
-- Comment edits are refused if the count is damaged. A file whose size and count are both right is never called damaged.
+- Comment edits are refused if the count is damaged. A file whose size and count are both right is never called damaged, as long as it has some artwork or an end-of-file mark.
 - A sound file is still sound after an edit. That's checked on every comment edit, which is refused if a wrong file size would make the new comments look like artwork.
 - Otherwise `set` only refuses to work out an edit for text that doesn't fit, a bad date, an unknown version, a line number that doesn't exist or more than 255 comments.
 - Each option's text is stored whole, in its own field or line, and none is dropped. The other comment lines and the rest of the record, including the type-specific fields and the font, keep their bytes.
@@ -53,7 +54,7 @@ Proved of the commands:
 - `show` gives code 1 to a file that it has read just if its count is damaged or its version is unknown.
 
 Where the proofs stop:
-- If a corrupt count lands on the letters COMNT in the artwork, and the file size is wrong too, a comment edit takes the rest of the artwork for comments. Nothing in the file shows that.
+- If a corrupt count lands on the letters COMNT in the artwork, and the file size is wrong too, the end-of-file mark is the only clue. If it's missing, or the size points at that same COMNT, a comment edit takes the rest of the artwork for comments. A good file can have the very same bytes.
 - They start at the parsed command line, and end at the standard library's `io.update`. They cover calls that return, and so not running out of memory.
 - They take the code page's table as given. It's tested against the published one, for every character.
 

@@ -32,12 +32,14 @@ pub fn apply(file: [u8], changes: Changes) -> List<u8> {
   claim if can_apply(file, changes) and changes.comments == CommentChanges {} { succeeds }
   claim if can_apply(file, changes) and changes.comments != CommentChanges {} {
     if changed_lines(rules.comments(file), changes.comments) returns lines {
-      fails == rules.size_would_overlap(file, lines)
+      fails == (rules.size_would_overlap(file, lines) or rules.mark_would_mislead(file, lines))
     }
   }
 
   claim if fails CommentError.stale_size {
-    rules.has_record(file) and rules.stated_size(file) > rules.artwork_size(file)
+    (rules.has_record(file) and rules.stated_size(file) > rules.artwork_size(file))
+      or (changed_lines(rules.comments(file), changes.comments) returns lines
+        and rules.mark_would_mislead(file, lines))
   }
 
   claim if succeeds { holds_credits(result, changes.credits) }
@@ -138,7 +140,8 @@ fn change_comments(edit file: List<u8>, changes: CommentChanges) {
   file.extend(lines)
   file.extend(record)
 
-  // A stale file size can fall among the new comments, and the next edit would call that damage.
+  // With a stale file size, the new comments can look like artwork, and the next edit would call
+  // that damage.
   if layout.check_count(file, count) is not none { fail CommentError.stale_size }
 }
 

@@ -66,6 +66,19 @@ spec fn points_at_marker(artwork: [u8], size: Int) -> Bool {
 pub proof fn no_edit_costs_marked_artwork(file: [u8], artwork: [u8], changes: Changes) {
   require marks_end_of(file, artwork)
   claim if edits.apply(file, changes) returns edited { marks_end_of(edited, artwork) }
+
+  // A count that isn't damaged stops short of the mark.
+  start = rules.artwork_size(file)
+  if start + 5 <= artwork.size < file.size - 129 {
+    prove appears_at(file[start + 5..file.size - 128], "\u{1a}COMNT", artwork.size - start - 5)
+  }
+
+  prove start > artwork.size
+  if edits.apply(file, changes) returns edited {
+    prove rules.stated_size(edited) == rules.stated_size(file)
+    prove edited.starts_with(artwork)
+    prove edited[artwork.size] == 0x1a
+  }
 }
 
 pub proof fn no_repair_costs_marked_artwork(file: [u8], artwork: [u8], count: u8) {
@@ -77,6 +90,9 @@ pub proof fn no_repair_costs_marked_artwork(file: [u8], artwork: [u8], count: u8
 // refused over its size.
 pub proof fn good_file_is_accepted(file: [u8], artwork: [u8], changes: Changes) {
   require wraps(file, artwork), has_true_count(file, artwork)
+
+  // With neither artwork nor a mark, a right size of 0 can't be told from one that wasn't stored.
+  require not artwork.is_empty() or file[0] == 0x1a
   claim layout.split(file) succeeds
   claim not (edits.apply(file, changes) fails CommentError.stale_size)
 }

@@ -58,7 +58,7 @@ pub fn Field.bytes_in(self, record: [u8]) -> [u8] {
 }
 
 // Why a comment count can't be believed.
-pub type Problem = outside_file | no_marker | inside_artwork
+pub type Problem = outside_file | no_marker | inside_artwork | before_mark
 
 pub data Damage { count: u8, problem: Problem }
 
@@ -86,6 +86,12 @@ pub fn check_count(file: [u8], count: u8) -> Damage? {
   if start < 0 { return Damage { count, problem: :outside_file } }
   if not file[start..].starts_with(comment_marker) { return Damage { count, problem: :no_marker } }
   if artwork_goes_past(file, start) { return Damage { count, problem: :inside_artwork } }
+
+  lines = file[start + comment_marker.size..file.size - record_size]
+  if holds_artwork_end(lines) and not size_confirms(file, start) {
+    return Damage { count, problem: :before_mark }
+  }
+
   none
 }
 
@@ -102,6 +108,13 @@ pub fn counts_with_marker(file: [u8]) -> List<u8> {
   counts
 }
 
+// The record's file size, which is the artwork's size if it's right.
+fn stated_size(file: [u8]) -> Size {
+  require file.size >= record_size
+
+  Int(file.load_le32(file.size - record_size + file_size_offset))
+}
+
 // Artwork can spell COMNT too. The record's file size is often stale, so it only counts against a
 // marker when it points at something that can follow artwork: an end-of-file mark, another marker
 // or the record.
@@ -109,11 +122,26 @@ fn artwork_goes_past(file: [u8], start: Size) -> Bool {
   require file.size >= record_size
 
   record_start = file.size - record_size
-  stated_end = Int(file.load_le32(record_start + file_size_offset))
+  stated_end = stated_size(file)
   if not start < stated_end <= record_start { return false }
 
   rest = file[stated_end..record_start]
   rest.is_empty() or rest[0] == end_of_file_mark or rest.starts_with(comment_marker)
+}
+
+// These supposed comments have an end-of-file mark just before the record or another marker, which
+// is how artwork ends.
+fn holds_artwork_end(lines: [u8]) -> Bool {
+  lines.last() == end_of_file_mark or lines.contains("\u{1a}COMNT")
+}
+
+// By the record's file size, the metadata starts here. A size of 0 usually means that none was
+// stored, so it needs a mark to point at.
+fn size_confirms(file: [u8], start: Size) -> Bool {
+  require record_size <= file.size, start <= file.size
+
+  size = stated_size(file)
+  start > 0 and (size == start or (size == start - 1 and file[size] == end_of_file_mark))
 }
 
 // What comes before the record. `body` is the artwork and its end-of-file mark, if it has one.

@@ -44,6 +44,27 @@ test "and if the real comments come straight after the artwork" {
   expect counts_with_marker(file) == [1]
 }
 
+test "a count that steps over the artwork's end-of-file mark is damage, whatever the size" {
+  drawing = "{art}COMNT{"#".repeat(58)}\u{1a}"
+  record = Sample { count: 2, file_size: u32(each(0, 13, 30, 5000)) }.record()
+  file = concat([drawing, comment_block(["First"]), record])
+  expect split(file) fails Damage { count: 2, problem: :before_mark }
+  expect counts_with_marker(file) == [1]
+}
+
+test "a right size lets comments hold what looks like the artwork's end" {
+  body = each(art, "{art}\u{1a}", "\u{1a}")
+  file_size = u32(body.trim_suffix("\u{1a}").size)
+  line = each("\u{1a}".pad_start(64), "\u{1a}COMNT")
+  file = concat([body, comment_block([line]), Sample { count: 1, file_size }.record()])
+  expect split(file).body == body.bytes
+}
+
+test "any other mark in the comments is just text" {
+  file = Sample { count: 1, file_size: 0 }.file(["This way \u{1a} COMNT"])
+  expect split(file).body == "{art}\u{1a}".bytes
+}
+
 test "a wrong file size alone isn't damage, unless it makes artwork of all the comments" {
   file_size = each(0..220)
   file = Sample { count: 1, file_size: u32(file_size) }.file(["First"])

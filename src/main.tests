@@ -283,6 +283,14 @@ test "a comment edit that would leave the file looking damaged is refused" with 
   })
 }
 
+test "so is one that would put a marker after a mark in an old comment" with scenarios {
+  reason = "the record's file size is wrong, and would make these comments look like artwork"
+  with_file(Sample { file_size: 0, count: 2 }.file(["\u{1a}".pad_start(64), "Two"]), () => {
+    expect_refused("set a.ans --replace-comment 2 COMNT", 2, reason)
+    expect run_command("set a.ans --replace-comment 2 Deux") == CommandResult {}
+  })
+}
+
 test "a second title is refused, and doesn't replace the first" with scenarios {
   with_file(art, () => {
     expect run_command("set a.ans --title One --title Two").exit_code == 2
@@ -367,6 +375,19 @@ test "a count that lands in the artwork is reported, and a repair can't bring it
     expect_refused("repair a.ans --comment-count 1", 2, damage)
     expect run_command("set a.ans --add-comment New") == CommandResult {}
     expect saved() == concat([artwork, comment_block(["New"]), sample.record()])
+  })
+}
+
+test "a count that steps over the artwork's mark is reported, and can be repaired" with scenarios {
+  body = "{art}COMNT{"#".repeat(58)}\u{1a}"
+  sample = Sample { file_size: 0, count: 2 }
+  damage = "a comment count of 2 points to a COMNT that comes before the artwork's end-of-file mark"
+  with_file(concat([body, comment_block(["Real"]), sample.record()]), () => {
+    expect_refused("set a.ans --clear-comments", 1, "{damage}, so the artwork's end is unknown")
+    expect run_command("repair a.ans --comment-count 1") == CommandResult {}
+    expect_refused("repair a.ans --comment-count 2", 2, damage)
+    expect run_command("set a.ans --clear-comments") == CommandResult {}
+    expect saved() == concat([body, Sample { ..sample, count: 0 }.record()])
   })
 }
 

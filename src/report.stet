@@ -36,6 +36,7 @@ pub fn damage(found: Damage) -> Text {
     :outside_file => "outside the file"
     :no_marker => "to a spot without the COMNT marker"
     :inside_artwork => "to a COMNT that the record's file size puts inside the artwork"
+    :before_mark => "to a COMNT that comes before the artwork's end-of-file mark"
   }
 
   "a comment count of {found.count} points {place}"

@@ -55,8 +55,28 @@ pub spec fn overlaps_artwork(file: [u8], lines: Int) -> Bool {
   step_back(file, lines) < stated_size(file) and could_end_artwork(file, stated_size(file))
 }
 
+// By the record's file size, the artwork or its end-of-file mark ends just here.
+pub spec fn size_leads_to(file: [u8], start: Int) -> Bool {
+  size = stated_size(file)
+  (size > 0 and size == start) or (size + 1 == start and file.get(size) == 0x1a)
+}
+
+// There's an end-of-file mark at the end of these lines, or just before a marker in them.
+pub spec fn has_closing_mark(lines: [u8]) -> Bool {
+  lines.ends_with("\u{1a}") or lines.contains("\u{1a}COMNT")
+}
+
+// The artwork seems to end among the supposed comments, and the file size doesn't say otherwise.
+pub spec fn steps_over_mark(file: [u8], lines: Int) -> Bool {
+  start = step_back(file, lines)
+  lines > 0
+    and start >= 0
+    and has_closing_mark(file[start + 5..file.size - 128])
+    and not size_leads_to(file, start)
+}
+
 pub spec fn is_bad_count(file: [u8], lines: Int) -> Bool {
-  misses_marker(file, lines) or overlaps_artwork(file, lines)
+  misses_marker(file, lines) or overlaps_artwork(file, lines) or steps_over_mark(file, lines)
 }
 
 pub spec fn is_damaged(file: [u8]) -> Bool { is_bad_count(file, count(file)) }
@@ -93,6 +113,16 @@ pub spec fn size_would_overlap(file: [u8], lines: [u8]) -> Bool {
   at == block.size
     or block[at] == 0x1a
     or (at + 5 <= block.size and block[at..at + 5] == "COMNT".bytes)
+}
+
+// If these lines became a sound file's comments, a mark in them would look like the artwork's.
+pub spec fn mark_would_mislead(file: [u8], lines: [u8]) -> Bool {
+  has_closing_mark(lines)
+    and if has_record(file) {
+      not size_leads_to(file, artwork_size(file))
+    } else {
+      file.size > 0xffff_ffff
+    }
 }
 
 // A field's first offset in the record, and the one after its last.
