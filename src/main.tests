@@ -311,6 +311,18 @@ test "two texts for one comment line are refused, so neither is dropped" with sc
   })
 }
 
+test "a replacement whose text was left out doesn't take the next option for it" with scenarios {
+  contents = Sample { count: 1 }.file(["First"])
+  with_file(contents, () => {
+    expect run_command("set a.ans --replace-comment 1 --title=Wyrm") == CommandResult {
+      exit_code: 2,
+      stderr: "sauce: --replace-comment needs its text before the next option (see --help)\n",
+    }
+
+    expect saved() == contents
+  })
+}
+
 test "repair restores the true count, and refuses one that misses the marker" with scenarios {
   comments = ["First", "Second"]
   with_file(Sample { count: u8(each(0, 1, 2, 200)) }.file(comments), () => {
