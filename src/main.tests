@@ -323,6 +323,34 @@ test "a replacement whose text was left out doesn't take the next option for it"
   })
 }
 
+// The options come from the help, so this covers any that are added later.
+test "no option is ever taken for the missing value of another" with scenarios {
+  contents = Sample { count: 1 }.file(["First"])
+  with_file(contents, () => {
+    var unfinished = List<Text>(), following = List<Text>()
+    for line in run_command("set --help").stdout.lines() {
+      if not line.trim().starts_with("-") { continue }
+      usage = line.trim().cut_text("  ").0.replace(",", "")
+      names = usage.words().filter(word => word.starts_with("-"))
+      value_count = usage.words().count() - names.size
+      for name in names {
+        following.push(name)
+        if value_count == 0 { continue }
+        following.push("{name}=1")
+        unfinished.push(name + " 1".repeat(value_count - 1))
+      }
+    }
+
+    expect unfinished.has("--replace-comment 1") and following.has("-h")
+    for first in unfinished {
+      for second in following {
+        expect run_command("set a.ans {first} {second}").exit_code == 2
+        expect saved() == contents
+      }
+    }
+  })
+}
+
 test "repair restores the true count, and refuses one that misses the marker" with scenarios {
   comments = ["First", "Second"]
   with_file(Sample { count: u8(each(0, 1, 2, 200)) }.file(comments), () => {
