@@ -19,7 +19,7 @@ That prints:
       comment 1    Drawn for The Lair
       comment 2    -= greets =-
 
-`show` takes any number of files. `set` edits one in place, and adds a record if it has none. Empty text blanks a field, and `--clear-comments` removes the comments. Join text that starts with a dash to its option by `=`.
+`show` takes any number of files. `set` edits one in place, and adds a record if it has none. Empty text blanks a field, and `--clear-comments` removes the comments. Join text that starts with a dash to its option by `=`, except for `--replace-comment`, which takes it as it is.
 
 A title holds 35 characters, an author or a group 20, and each of up to 255 comment lines 64. Text is stored in code page 437. If it's too long, or has a character that can't be stored, the whole command is refused.
 

@@ -323,6 +323,14 @@ test "a replacement whose text was left out doesn't take the next option for it"
   })
 }
 
+test "any other replacement may start with dashes" with scenarios {
+  text = each("--", "-- Ann --", "--Ann", "--titles", "-hi-", "--title goes here")
+  with_file(Sample { count: 1 }.file(["First"]), () => {
+    expect run_command("set a.ans --replace-comment 1 '{text}'") == CommandResult {}
+    expect saved() == Sample { count: 1 }.file([text])
+  })
+}
+
 // The options come from the help, so this covers any that are added later.
 test "no option is ever taken for the missing value of another" with scenarios {
   contents = Sample { count: 1 }.file(["First"])

@@ -12,7 +12,10 @@ pub data SetOptions {
   clear_comments: Bool,                // remove the old comments
   replace_comment: List<(Int, Text)>,  // rewrite comment line N, counting from 1
   add_comment: List<Text>,             // add a comment line of up to 64 characters
-} where has_distinct_numbers(replace_comment), "--replace-comment names one line twice"
+}
+  where has_distinct_numbers(replace_comment), "--replace-comment names one line twice",
+    not replace_comment.any(replacement => is_set_option(replacement.1)),
+    "--replace-comment needs its text before the next option"
 
 pub SetOptions is cli.Cli {
   date as "--date DATE", replace_comment as "--replace-comment N TEXT"
@@ -21,6 +24,15 @@ pub SetOptions is cli.Cli {
 fn has_distinct_numbers(replacements: [(Int, Text)]) -> Bool {
   Set.of(replacements.map(replacement => replacement.0)).size == replacements.size
 }
+
+const set_option_names: List<Text> = [
+  "--title", "--author", "--group", "--date", "--clear-comments", "--replace-comment",
+  "--add-comment", "--help", "-h",
+]
+
+// The parser takes whatever follows a replacement's number as its text, even if that was left out.
+// Comments often start with dashes, so only a real option is refused.
+fn is_set_option(text: Str) -> Bool { set_option_names.has(text.cut('=').0) }
 
 pub data RepairOptions {
   comment_count: u8,  // the true number of comment lines. 0 treats all before the record as artwork
