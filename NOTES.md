@@ -6,6 +6,9 @@
   - The supposed comments hold an end-of-file mark, as their last byte or just before a COMNT, and the size doesn't say that the artwork ends where they start. A size of 0 only says so if it points at a mark.
 - **Should comments be edited when there's no end-of-file mark before them, and the size is wrong?** They are. If they're really artwork that a corrupt count landed on, that artwork is lost, and nothing in the file tells the two apart. Refusing would save it, but would also lock the real comments of every such file.
 - **What if an old tool counted the comments in the file size?** That file has the same bytes as one whose artwork ends with COMNT and whole lines, and whose count is corrupt. The artwork comes first, so it's called damaged: its credits can be set, but its comments aren't shown or edited, a repair to their count is refused, and a repair to 0 keeps them as artwork. Should there be a way to repair the size?
+- **What if a record was padded or cut short, as by an XMODEM transfer?** The spec puts the record at the very end, so such a file has none. `show` says that, and `set` keeps the old record as artwork and adds a blank one after it, with no warning. No byte is lost, but the old credits stay hidden, and the file then holds two records. Should `set` refuse, or a repair remove the padding?
+- **Should a comment edit be refused when a count of 0 seems to hide comments?** Only `show` notes them. `--clear-comments` succeeds and leaves them, and `--add-comment` starts a second block after them. A repair can't reach them again until that block is cleared.
+- **Should an edit keep the file's modification time?** It doesn't, and an archive may have no other record of a file's age.
 
 ## Rules that must always hold
 1. No edit changes, moves or drops a byte of my artwork.
@@ -27,4 +30,4 @@
 - `--date` takes YYYY-MM-DD or CCYYMMDD, and the day has to exist. A stored date that isn't valid is shown as it is and marked, and isn't damage.
 - `show` ends a text at its first zero byte, drops trailing spaces, and prints control codes as pictures such as ␛. Control codes can't be typed into a field.
 - `show` carries on past a bad file, and exits with the highest code.
-- An edit reads the whole file, needs about three times its size in memory, and replaces it with a new one. That keeps its permissions and follows a symbolic link, but changes its modification time and leaves other hard links with the old bytes.
+- An edit reads the whole file, needs about three times its size in memory, and replaces it with a new one. That keeps its permissions and follows a symbolic link, but changes its modification time and leaves other hard links with the old bytes. If it's killed, it may leave a hidden copy beside the file, which the next edit removes.

@@ -36,12 +36,13 @@ A repair changes only the count's byte, and refuses a count that would itself be
 | 1 | The file's count is damaged, or its record has an unknown version. Nothing was changed. |
 | 2 | The command is wrong, or asks for something that doesn't fit. Nothing was changed. |
 | 3 | A file couldn't be read or saved. |
+| 101 | The output couldn't be written, or `sauce` has a bug. |
 
 ## What's proved, and what's tested
 Proved, for every file, of the bytes that an edit or a repair works out:
 - The artwork is kept byte for byte. The artwork is all that comes before the comment block, or before the record if the count is 0 or damaged, or the whole file if there's no record.
 - If the record's file size is right, no run of edits and repairs costs any artwork, whatever the count says. The artwork has to be followed by an end-of-file mark, a comment block or the record. A record that `sauce` adds has the right size, for artwork under 4 GiB.
-- If the artwork is followed by an end-of-file mark, and then by the comments or the record, that holds with a wrong size too, unless the size also points at a COMNT in the artwork.
+- If the artwork is followed by an end-of-file mark, and then by the comments or the record, that holds with a wrong size too, unless the size points at a COMNT in the artwork, or at a mark just before one.
 - After the artwork come one record and the comments that it counts. A record is only added to a file that has none, and is blank but for the size and what you typed.
 - Comment edits are refused if the count is damaged. A file whose size and count are both right is never called damaged, as long as it has some artwork or an end-of-file mark.
 - A sound file is still sound after an edit. That's checked on every comment edit, which is refused if a wrong file size would make the new comments look like artwork.
@@ -54,8 +55,8 @@ Proved of the commands:
 - `show` gives code 1 to a file that it has read just if its count is damaged or its version is unknown.
 
 Where the proofs stop:
-- If a corrupt count lands on the letters COMNT in the artwork, and the file size is wrong too, the end-of-file mark is the only clue. If it's missing, or the size points at that same COMNT, a comment edit takes the rest of the artwork for comments. A good file can have the very same bytes.
+- If a corrupt count lands on the letters COMNT in the artwork, and the file size is wrong too, the end-of-file mark is the only clue. If it's missing, or the size agrees with the corrupt count, a comment edit takes the rest of the artwork for comments. A good file can have the very same bytes.
 - They start at the parsed command line, and end at the standard library's `io.update`. They cover calls that return, and so not running out of memory.
 - They take the code page's table as given. It's tested against the published one, for every character.
 
-Only tested: parsing the command line, refusing a `set` that asks for nothing, which dates exist, all that's printed, the counts that `show` suggests, the program's final exit code, and that a save happens completely or not at all. Saving is tested with simulated kills, power cuts, disk failures and two commands at once.
+Only tested: parsing the command line, refusing a `set` that asks for nothing, which dates exist, all that's printed, the counts that `show` suggests, the program's final exit code, and that a save happens completely or not at all. Saving is tested with simulated kills, power cuts, disk failures and two commands at once. On a disk with no journal, such as FAT or exFAT, a power cut during a save can lose the file.
