@@ -2,7 +2,7 @@
 import server/scenarios {
   CommandResult, check_all_or_nothing, check_concurrent, read_file_bytes, run_command, write_file,
 }
-import ./samples { Sample, art, comment_block }
+import ./samples { Sample, art, comment_block, lair }
 
 // Runs a test's commands on a machine that has one file, a.ans.
 fn with_file(contents: [u8], scene: fn()) {
@@ -454,6 +454,14 @@ test "show points out comments that a count of 0 may be hiding" with scenarios {
       stdout: shown_credits,
       stderr: "sauce: a.ans: note: the comment count is 0, but a count of 1 would reach a COMNT marker\n",
     }
+  })
+}
+
+test "a padded file doesn't get a second record" with scenarios {
+  contents = concat([lair(), [0x1a; 41]])
+  with_file(contents, () => {
+    expect run_command("set a.ans --title Wyrm").exit_code == 1
+    expect saved() == contents
   })
 }
 

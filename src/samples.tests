@@ -36,5 +36,15 @@ pub fn comment_block(comments: [Str]) -> Text {
   if comments.is_empty() { "" } else { "COMNT" + comments.map(line => line.pad_end(64)).join("") }
 }
 
+// An old file with 17 bytes of artwork and one comment, whatever its size and count say.
+pub fn lair(file_size: u32 = 17, count: u8 = 1) -> List<u8> {
+  concat([
+    "Here be dragons\r\n\u{1a}{comment_block(["Drawn for the Lair"])}",
+    Sample { file_size }.record()[..94],
+    [1, 1, 80, 0, 25, 0, 0, 0, 0, 0, count],
+    [0; 23],
+  ])
+}
+
 expect art.size == 14
 expect Sample {}.record().size == 128
