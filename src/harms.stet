@@ -111,6 +111,21 @@ spec fn has_true_count(file: [u8], artwork: [u8]) -> Bool {
   }
 }
 
+// The file is what a transfer made of the original, which ends with a record. If the last 128 bytes
+// still start with SAUCE, they're the record.
+spec fn pads(file: [u8], original: [u8]) -> Bool {
+  rules.has_record(original)
+    and file.starts_with(original)
+    and 1 <= file.size - original.size <= 1024
+    and (every at in original.size..file.size { file[at] is 0x1a | 0 | '\r' | '\n' })
+    and not rules.has_sauce_id(file)
+}
+
+pub proof fn padded_file_gets_no_second_record(file: [u8], original: [u8], changes: Changes) {
+  require pads(file, original)
+  claim edits.apply(file, changes) fails
+}
+
 // From the options to the edited bytes, no text is cut, dropped or put in another's place.
 pub proof fn typed_text_is_stored(file: [u8], wanted: SetOptions) {
   claim if wanted.changes() returns changes {
