@@ -6,21 +6,20 @@
   - The supposed comments hold an end-of-file mark, as their last byte or just before a COMNT, and the size doesn't say that the artwork ends where they start. A size of 0 only says so if it points at a mark.
 - **Should comments be edited when there's no end-of-file mark before them, and the size is wrong?** They are. If they're really artwork that a corrupt count landed on, that artwork is lost, and nothing in the file tells the two apart. Refusing would save it, but would also lock the real comments of every such file.
 - **What if an old tool counted the comments in the file size?** That file has the same bytes as one whose artwork ends with COMNT and whole lines, and whose count is corrupt. The artwork comes first, so it's called damaged: its credits can be set, but its comments aren't shown or edited, a repair to their count is refused, and a repair to 0 keeps them as artwork. Should there be a way to repair the size?
-- **What if a record was padded or cut short, as by an XMODEM transfer?** The spec puts the record at the very end, so such a file has none. `show` says that, and `set` keeps the old record as artwork and adds a blank one after it, with no warning. No byte is lost, but the old credits stay hidden, and the file then holds two records. Should `set` refuse, or a repair remove the padding?
 - **Should a comment edit be refused when a count of 0 seems to hide comments?** Only `show` notes them. `--clear-comments` succeeds and leaves them, and `--add-comment` starts a second block after them. A repair can't reach them again until that block is cleared.
 - **Should an edit keep the file's modification time?** It doesn't, and an archive may have no other record of a file's age.
 
 ## Rules that must always hold
 1. No edit changes, moves or drops a byte of my artwork.
 2. If the comment count is damaged, I'm told, and any edit that would have to guess where the artwork ends is refused.
-3. However often I edit a file, it never gets an extra record.
+3. However often I edit a file, it never gets an extra record, even if it's padded.
 4. What I type is stored whole, or refused. It's never cut.
 5. Whatever I didn't ask to change stays byte for byte, including the type-specific fields and the font.
 6. An edit happens completely or not at all, even if it's refused, the disk fails or another edit runs beside it.
 7. If my file was sound before an edit, it's sound after it.
 
 ## Other rules
-- Only the last 128 bytes can be the record. An older record further up, or one with padding after it, counts as artwork.
+- Only the last 128 bytes, or the last before any padding, can be the record. An older record further up counts as artwork.
 - A new record comes after a new end-of-file mark, even if the artwork ends with one. It has the data type "none", blank text and the artwork's size, or 0 from 4 GiB up. An existing record's file size is never corrected, and a missing mark is never added.
 - A file whose last 128 bytes start with SAUCE and a version other than 00 is neither interpreted nor edited.
 - A count of 0 is never damage. If a COMNT block seems to be there anyway, `show` notes it, and edits treat it as artwork until the count is repaired.

@@ -1,5 +1,5 @@
 // The edits. Each takes a file's bytes and returns the new ones, or fails.
-import ./layout { Damage, Field, line_size, record_size }
+import ./layout { Damage, Field, Padded, line_size, record_size }
 import ./rules
 
 // New contents for one of the record's fields.
@@ -28,6 +28,7 @@ pub fn apply(file: [u8], changes: Changes) -> List<u8> {
   claim if rules.is_damaged(file) and changes.comments != CommentChanges {} { fails Damage }
   claim if succeeds { rules.is_damaged(result) == rules.is_damaged(file) }
   claim if rules.has_other_version(file) { fails }
+  claim if rules.is_padded(file) { fails Padded }
   claim if not can_apply(file, changes) { fails }
   claim if can_apply(file, changes) and changes.comments == CommentChanges {} { succeeds }
   claim if can_apply(file, changes) and changes.comments != CommentChanges {} {
@@ -204,7 +205,7 @@ spec fn holds_comments(before: [u8], after: [u8], changes: CommentChanges) -> Bo
 }
 
 spec fn can_apply(file: [u8], changes: Changes) -> Bool {
-  if rules.has_other_version(file) { return false }
+  if rules.has_other_version(file) or rules.is_padded(file) { return false }
   if changes.comments == CommentChanges {} { return true }
 
   stored = rules.comments(file)

@@ -123,7 +123,10 @@ spec fn pads(file: [u8], original: [u8]) -> Bool {
 
 pub proof fn padded_file_gets_no_second_record(file: [u8], original: [u8], changes: Changes) {
   require pads(file, original)
+  require file.size <= Size.max_items()  // No list is longer.
   claim edits.apply(file, changes) fails
+
+  prove rules.is_padding_start(file, original.size)
 }
 
 // From the options to the edited bytes, no text is cut, dropped or put in another's place.

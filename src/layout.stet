@@ -14,6 +14,9 @@ const file_size_offset = 90
 const record_id = "SAUCE"
 const known_version = "00"
 
+const max_padding_size = 1024
+const padding_bytes: [u8] = [end_of_file_mark, 0, '\r', '\n']
+
 // The record's text fields, with their places in it.
 pub table Field | offset: Size | width: Size {
   title         | 7            | 35
@@ -25,11 +28,19 @@ pub table Field | offset: Size | width: Size {
 // The file ends with a record of another version, whose fields could be anywhere.
 pub data UnknownVersion { version: List<u8> }
 
-// Returns the record, or none if the file doesn't end with one.
+// A transfer has added padding after the record, so it isn't at the file's end.
+pub data Padded { record: List<u8>, padding_size: Size }
+
+// Returns the record at the file's end, or none if a record may be added.
 pub fn find_record(file: [u8]) -> [u8]? {
-  claim fails == rules.has_other_version(file)
+  claim (fails UnknownVersion) == rules.has_other_version(file)
+  claim (fails Padded) == rules.is_padded(file)
   claim if succeeds { (result is not none) == rules.has_record(file) }
   claim if succeeds and result is some(record) { record == file[file.size - 128..] }
+
+  if find_padding(file) is some(start) {
+    fail Padded { record: file[start - record_size..start], padding_size: file.size - start }
+  }
 
   if file.size < record_size { return none }
   record = file[file.size - record_size..]
@@ -38,6 +49,24 @@ pub fn find_record(file: [u8]) -> [u8]? {
   version = record[record_id.size..record_id.size + known_version.size]
   if version != known_version.bytes { fail UnknownVersion { version } }
   record
+}
+
+// Returns where the padding starts, or none if the file isn't padded. A record usually ends with
+// zeros of its own, so each length of padding is tried, from the shortest.
+pub fn find_padding(file: [u8]) -> Size? {
+  claim (result is not none) == rules.is_padded(file)
+  claim if result is some(start) { rules.is_last_padding_start(file, start) }
+
+  if file.size < record_size or file[file.size - record_size..].starts_with(record_id) {
+    return none
+  }
+
+  for start in reverse max(record_size, file.size - max_padding_size)..file.size {
+    if not padding_bytes.has(file[start]) { return none }
+    if file[start - record_size..].starts_with(record_id + known_version) { return start }
+  }
+
+  none
 }
 
 // A record with blank text, no comments and the data type "none".

@@ -85,3 +85,25 @@ test "every count that reaches a marker is suggested" {
 }
 
 expect counts_with_marker(Sample {}.file([""; 255])) == [255]
+
+test "padding is 1 to 1,024 bytes, and the record's own zeros aren't part of it" {
+  original = each(Sample {}.record(), Sample { count: 1 }.file(["First"]))
+  size = each(0, 1, 127, 128, 129, 1024, 1025)
+  file = original + List.filled(size, u8(each(0x1a, 0, 13, 10)))
+  expect find_padding(file) == if 1 <= size <= 1024 { original.size } else { none }
+}
+
+test "any other byte after the record makes it artwork" {
+  byte = u8(each(0..256))
+  file = concat([Sample {}.file(), each("", "\n"), [byte], each("", "\n")])
+  expect (find_record(file) fails Padded { .. }) == [0x1a, 0, 13, 10].has(byte)
+}
+
+expect find_record(concat([Sample { version: "01" }.file(), "\n"])) is none
+
+test "if a padded record fits in several places, it's the last" {
+  original = Sample { title: "SAUCE00" }.file()
+  expect find_padding(concat([original, [0x1a; 6]])) == original.size
+  expect find_padding(concat([original, [0x1a; 7]])) is none  // The last 128 bytes are a record.
+  expect find_padding(concat([original, [0x1a; 8]])) == original.size + 7
+}

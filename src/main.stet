@@ -4,7 +4,7 @@ import io
 import printf
 import system
 import ./edits { Changes, CommentError, NoRecord }
-import ./layout { Damage, UnknownVersion }
+import ./layout { Damage, Padded, UnknownVersion }
 import ./options { BadOption, RepairOptions, SetOptions }
 import ./report
 import ./rules
@@ -56,16 +56,23 @@ fn report_file_error(error: io.Error) -> u8 {
 fn show(file: cli.File) -> u8 {
   claim never uses files except [files.read]
   claim every io.read(path, _) returned bytes {
-    is_bad = rules.is_damaged(bytes) or rules.has_other_version(bytes)
+    is_bad = rules.is_damaged(bytes) or rules.has_other_version(bytes) or rules.is_padded(bytes)
     path == file.path() and result == if is_bad { 1 } else { 0 }
   }
 
   contents = io.read(file.path()) catch e { return report_file_error(e) }
-  found = layout.find_record(contents) catch UnknownVersion(e) {
-    return complain(exit_damaged, file, report.unknown_version(e))
+  found = layout.find_record(contents) catch e {
+    return match e {
+      UnknownVersion(problem) => complain(exit_damaged, file, report.unknown_version(problem))
+      Padded(padded) => {
+        print_name(file)
+        print_rows(report.credits(padded.record))
+        complain(exit_damaged, file, report.padded(padded))
+      }
+    }
   }
 
-  Console.print(printf.replace_control_chars(file.text()))
+  print_name(file)
   record = found else {
     Console.print("  no SAUCE record")
     return 0
@@ -87,6 +94,8 @@ fn show(file: cli.File) -> u8 {
 
   0
 }
+
+fn print_name(file: cli.File) { Console.print(printf.replace_control_chars(file.text())) }
 
 fn print_rows(rows: [Text]) {
   for row in rows { Console.print("  {row}") }
@@ -134,6 +143,7 @@ fn set(file: cli.File, wanted: SetOptions) -> u8 {
     return match e {
       io.Error(error) => report_file_error(error)
       UnknownVersion(problem) => refuse(exit_damaged, file, report.unknown_version(problem))
+      Padded(padded) => refuse(exit_damaged, file, report.padded(padded))
       Damage(found) =>
         refuse(exit_damaged, file, "{report.damage(found)}, so the artwork's end is unknown")
       CommentError(problem) => refuse(exit_bad_command, file, report.comment_error(problem))
@@ -162,6 +172,7 @@ fn repair(file: cli.File, count: u8) -> u8 {
     return match e {
       io.Error(error) => report_file_error(error)
       UnknownVersion(problem) => refuse(exit_damaged, file, report.unknown_version(problem))
+      Padded(padded) => refuse(exit_damaged, file, report.padded(padded))
       Damage(found) => refuse(exit_bad_command, file, report.damage(found))
       NoRecord(_) => refuse(exit_bad_command, file, "there's no SAUCE record to repair")
     }

@@ -53,9 +53,9 @@ test "show prints blank fields, control codes and a bad date plainly" with scena
   })
 }
 
-test "a record has to be whole and at the very end" with scenarios {
+test "a record has to be whole, and have nothing but padding after it" with scenarios {
   record = Sample {}.record()
-  contents = each(concat([""]), concat([art]), concat([record[..127]]), concat([record, "\n"]))
+  contents = each(concat([""]), concat([art]), concat([record[..127]]), concat([record, " \n"]))
   with_file(contents, () => {
     expect run_command("show a.ans") == CommandResult { stdout: "a.ans\n  no SAUCE record\n" }
   })
@@ -458,10 +458,21 @@ test "show points out comments that a count of 0 may be hiding" with scenarios {
 }
 
 test "a padded file doesn't get a second record" with scenarios {
-  contents = concat([lair(), [0x1a; 41]])
-  with_file(contents, () => {
-    expect run_command("set a.ans --title Wyrm").exit_code == 1
-    expect saved() == contents
+  command =
+    each("set a.ans --title Wyrm", "set a.ans --add-comment Hi", "repair a.ans --comment-count 1")
+  with_file(concat([lair(), [0x1a; 41]]), () => {
+    expect_refused(command, 1, "the record is followed by 41 bytes of padding")
+  })
+}
+
+test "show prints a padded file's credits, without its comments" with scenarios {
+  (padding, amount) = each(("\n", "1 byte"), ("\r\n\u{0}\u{1a}", "4 bytes"))
+  with_file(concat([lair(count: u8(each(0, 1, 9))), padding]), () => {
+    expect run_command("show a.ans") == CommandResult {
+      exit_code: 1,
+      stdout: shown_credits,
+      stderr: "sauce: a.ans: the record is followed by {amount} of padding\n",
+    }
   })
 }
 

@@ -2,7 +2,7 @@
 import ./cp437
 import ./edits { CommentError }
 import ./fields { Misfit }
-import ./layout { Damage, Field, UnknownVersion }
+import ./layout { Damage, Field, Padded, UnknownVersion }
 
 // Lists a record's credits, with a line for each.
 pub fn credits(record: [u8]) -> List<Text> {
@@ -29,6 +29,10 @@ fn field_text(field: Field, record: [u8]) -> Text {
 
 pub fn unknown_version(problem: UnknownVersion) -> Text {
   "the record has version \"{cp437.decode(problem.version)}\", and only 00 is understood"
+}
+
+pub fn padded(found: Padded) -> Text {
+  "the record is followed by {found.padding_size.with_noun("byte", "bytes")} of padding"
 }
 
 pub fn damage(found: Damage) -> Text {

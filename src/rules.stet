@@ -12,6 +12,25 @@ pub spec fn has_record(file: [u8]) -> Bool {
 
 pub spec fn has_other_version(file: [u8]) -> Bool { has_sauce_id(file) and not has_record(file) }
 
+pub spec fn is_padding(byte: u8) -> Bool { byte == 0x1a or byte == 0 or byte == 13 or byte == 10 }
+
+// A record ends here, and all that follows is 1 to 1,024 bytes of padding.
+pub spec fn is_padding_start(file: [u8], start: Int) -> Bool {
+  128 <= start
+    and 1 <= file.size - start <= 1024
+    and file[start - 128..start - 121] == "SAUCE00".bytes
+    and every at in start..file.size { is_padding(file[at]) }
+}
+
+pub spec fn is_last_padding_start(file: [u8], start: Int) -> Bool {
+  is_padding_start(file, start)
+    and every later in start + 1..file.size { not is_padding_start(file, later) }
+}
+
+pub spec fn is_padded(file: [u8]) -> Bool {
+  not has_sauce_id(file) and any start in 0..file.size { is_padding_start(file, start) }
+}
+
 // The byte at this offset in the record.
 pub spec fn record_byte(file: [u8], offset: Int) -> Int {
   Int(file.get(file.size - 128 + offset) else 0)
