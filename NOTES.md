@@ -22,6 +22,8 @@
 - Only the last 128 bytes, or the last before any padding, can be the record. An older record further up counts as artwork.
 - A new record comes after a new end-of-file mark, even if the artwork ends with one. It has the data type "none", blank text and the artwork's size, or 0 from 4 GiB up. An existing record's file size is never corrected, and a missing mark is never added.
 - A file whose last 128 bytes start with SAUCE and a version other than 00 is neither interpreted nor edited.
+- `--trim-padding` doesn't look at the count, so a trimmed file may still need a count repair. A file with an unknown version isn't padded, so trimming it is refused with exit code 2.
+- A record that was cut short and then padded to at least its full length counts as whole, with padding for its missing bytes.
 - A count of 0 is never damage. If a COMNT block seems to be there anyway, `show` notes it, and edits treat it as artwork until the count is repaired.
 - A comment edit is refused, with exit code 2, if the record's wrong file size would make the new comments look like artwork. That happens if it points just past their last line or at a COMNT in their text, or if the edit puts a COMNT straight after an end-of-file mark in an old line. Another number of lines, or other wording, gets around it.
 - One `set` clears comments first, then replaces lines, and then adds lines, whatever the order of its options. Giving two texts for one field or line is refused.

@@ -28,31 +28,40 @@ If the count points outside the file, to a spot without the COMNT marker, or to 
 
     sauce repair dragon.ans --comment-count 2
 
-A repair changes only the count's byte, and refuses a count that would itself be damaged. A count of 0 always fits, and keeps everything before the record as artwork. Look at the comments with `show` afterward, since a later comment edit treats those lines as comments.
+That changes only the count's byte, and refuses a count that would itself be damaged. A count of 0 always fits, and keeps everything before the record as artwork. Look at the comments with `show` afterward, since a later comment edit treats those lines as comments.
 
+## A padded record
+A transfer such as XMODEM can leave padding after the record. A file is padded if its last 128 bytes don't start with SAUCE, but it ends with a SAUCE00 record and then 1 to 1,024 bytes that are each 0x1A, zero, CR or LF. If the record fits in several places, it's the last. `show` prints a padded file's credits without its comments, and `set` and count repairs are refused until you remove the padding:
+
+    sauce repair dragon.ans --trim-padding
+
+That removes just the padding, and takes no other option. Anything else, such as a record that's cut short or has other bytes or more padding after it, counts as artwork, so `set` adds a new record after it.
+
+## Exit codes
 | Exit code | Meaning |
 |-|-|
 | 0 | Done. That includes showing a file with no record, and setting the credits of a damaged one. |
-| 1 | The file's count is damaged, or its record has an unknown version. Nothing was changed. |
+| 1 | The file's count is damaged, or its record is padded or has an unknown version. Nothing was changed. |
 | 2 | The command is wrong, or asks for something that doesn't fit. Nothing was changed. |
 | 3 | A file couldn't be read or saved. |
 | 101 | The output couldn't be written, or `sauce` has a bug. |
 
 ## What's proved, and what's tested
 Proved, for every file, of the bytes that an edit or a repair works out:
-- The artwork is kept byte for byte. The artwork is all that comes before the comment block, or before the record if the count is 0 or damaged, or the whole file if there's no record.
+- The artwork is kept byte for byte. The artwork is all that comes before the comment block, or before the record if the count is 0 or damaged, or the whole file if there's no record. Padding isn't artwork.
 - If the record's file size is right, no run of edits and repairs costs any artwork, whatever the count says. The artwork has to be followed by an end-of-file mark, a comment block or the record. A record that `sauce` adds has the right size, for artwork under 4 GiB.
 - If the artwork is followed by an end-of-file mark, and then by the comments or the record, that holds with a wrong size too, unless the size points at a COMNT in the artwork, or at a mark just before one.
 - After the artwork come one record and the comments that it counts. A record is only added to a file that has none, and is blank but for the size and what you typed.
 - Comment edits are refused if the count is damaged. A file whose size and count are both right is never called damaged, as long as it has some artwork or an end-of-file mark.
 - A sound file is still sound after an edit. That's checked on every comment edit, which is refused if a wrong file size would make the new comments look like artwork.
-- Otherwise `set` only refuses to work out an edit for text that doesn't fit, a bad date, an unknown version, a line number that doesn't exist or more than 255 comments.
+- Otherwise `set` only refuses to work out an edit for text that doesn't fit, a bad date, an unknown version, padding, a line number that doesn't exist or more than 255 comments.
 - Each option's text is stored whole, in its own field or line, and none is dropped. The other comment lines and the rest of the record, including the type-specific fields and the font, keep their bytes.
-- A repair changes only the count, and leaves the file sound.
+- A padded file never gets a second record. It can always be trimmed, which removes only padding, and no other file can.
+- No repair changes a byte before the record. A count repair changes only the count, and leaves the file sound.
 
 Proved of the commands:
 - `set` and `repair` save just those bytes, in one update of the file that was named, and report success just if that update succeeded. Nothing else writes a file.
-- `show` gives code 1 to a file that it has read just if its count is damaged or its version is unknown.
+- `show` gives code 1 to a file that it has read just if its count is damaged, it's padded or its version is unknown.
 
 Where the proofs stop:
 - If a corrupt count lands on the letters COMNT in the artwork, and the file size is wrong too, the end-of-file mark is the only clue. If it's missing, or the size agrees with the corrupt count, a comment edit takes the rest of the artwork for comments. A good file can have the very same bytes.

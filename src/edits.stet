@@ -80,11 +80,21 @@ pub fn apply(file: [u8], changes: Changes) -> List<u8> {
   edited
 }
 
+pub type Repair = count(u8) | trim_padding
+
 pub data NoRecord {}
+pub data NotPadded {}
+
+pub fn repair(file: [u8], wanted: Repair) -> List<u8> {
+  match wanted {
+    :count(count) => repair_count(file, count)
+    :trim_padding => trim_padding(file)
+  }
+}
 
 // Stores a comment count that the user chose, if it fits the file. Only that byte changes, so a
 // repair can be corrected by another.
-pub fn repair(file: [u8], count: u8) -> List<u8> {
+fn repair_count(file: [u8], count: u8) -> List<u8> {
   claim succeeds == (rules.has_record(file) and not rules.is_bad_count(file, count))
   claim if succeeds {
     rules.keeps_artwork(file, result) and not rules.is_damaged(result)
@@ -100,6 +110,16 @@ pub fn repair(file: [u8], count: u8) -> List<u8> {
   var repaired = copy file
   repaired[file.size - record_size + layout.count_offset] = count
   repaired
+}
+
+fn trim_padding(file: [u8]) -> List<u8> {
+  claim succeeds == rules.is_padded(file)
+  claim if succeeds {
+    file.starts_with(result) and rules.is_last_padding_start(file, result.size)
+  }
+
+  start = layout.find_padding(file) else fail NotPadded {}
+  copy file[..start]
 }
 
 fn with_record(file: [u8]) -> List<u8> {

@@ -1,5 +1,5 @@
 // What must never happen to a user's file.
-import ./edits { Changes, CommentError }
+import ./edits { Changes, CommentError, Repair }
 import ./fields
 import ./layout { Field }
 import ./options { SetOptions }
@@ -34,9 +34,9 @@ pub proof fn no_edit_costs_artwork(file: [u8], artwork: [u8], changes: Changes) 
   claim if edits.apply(file, changes) returns edited { wraps(edited, artwork) }
 }
 
-pub proof fn no_repair_costs_artwork(file: [u8], artwork: [u8], count: u8) {
+pub proof fn no_repair_costs_artwork(file: [u8], artwork: [u8], wanted: Repair) {
   require wraps(file, artwork)
-  claim if edits.repair(file, count) returns repaired { wraps(repaired, artwork) }
+  claim if edits.repair(file, wanted) returns repaired { wraps(repaired, artwork) }
 }
 
 // Old tools often wrote a wrong size, so these let that be wrong too, and rely on the mark.
@@ -81,9 +81,9 @@ pub proof fn no_edit_costs_marked_artwork(file: [u8], artwork: [u8], changes: Ch
   }
 }
 
-pub proof fn no_repair_costs_marked_artwork(file: [u8], artwork: [u8], count: u8) {
+pub proof fn no_repair_costs_marked_artwork(file: [u8], artwork: [u8], wanted: Repair) {
   require marks_end_of(file, artwork)
-  claim if edits.repair(file, count) returns repaired { marks_end_of(repaired, artwork) }
+  claim if edits.repair(file, wanted) returns repaired { marks_end_of(repaired, artwork) }
 }
 
 // The opposite harm: a file whose size and count are both right is called damaged, or an edit is
@@ -127,6 +127,30 @@ pub proof fn padded_file_gets_no_second_record(file: [u8], original: [u8], chang
   claim edits.apply(file, changes) fails
 
   prove rules.is_padding_start(file, original.size)
+}
+
+// The original comes back, unless its record holds a second SAUCE00. Even then, none of it is lost.
+pub proof fn trimming_removes_only_padding(file: [u8], original: [u8]) {
+  require pads(file, original)
+  require file.size <= Size.max_items()
+  claim edits.repair(file, :trim_padding) returns trimmed
+    and trimmed.starts_with(original)
+    and (trimmed == original or original[original.size - 127..].contains("SAUCE00"))
+
+  prove rules.is_padding_start(file, original.size)
+
+  if edits.repair(file, :trim_padding) returns trimmed and trimmed.size > original.size {
+    prove appears_at(original[original.size - 127..], "SAUCE00", trimmed.size - original.size - 1)
+  }
+}
+
+// Whatever the file, a repair leaves it ending with a record, and keeps all that's before that.
+pub proof fn repair_keeps_all_before_record(file: [u8], wanted: Repair) {
+  claim if edits.repair(file, wanted) returns repaired {
+    rules.has_record(repaired)
+      and file.starts_with(repaired[..repaired.size - 128])
+      and (repaired.size == file.size or pads(file, repaired))
+  }
 }
 
 // From the options to the edited bytes, no text is cut, dropped or put in another's place.

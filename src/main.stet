@@ -3,7 +3,7 @@ import cli
 import io
 import printf
 import system
-import ./edits { Changes, CommentError, NoRecord }
+import ./edits { Changes, CommentError, NoRecord, NotPadded }
 import ./layout { Damage, Padded, UnknownVersion }
 import ./options { BadOption, RepairOptions, SetOptions }
 import ./report
@@ -13,7 +13,7 @@ import ./rules
 type Command =
   | show(files: Files)  // print each file's credits and comments
   | set(file: cli.File, SetOptions)  // change a file's credits, and add a record if it has none
-  | repair(file: cli.File, RepairOptions)  // correct a damaged comment count
+  | repair(file: cli.File, RepairOptions)  // correct a comment count, or remove padding
 
 type Files = List<cli.File> where it.size > 0
 
@@ -29,10 +29,8 @@ claim before set(file, wanted) {
   any cli.read<Command>(_, _, _, _, _) returned command { command == :set(file, wanted) }
 }
 
-claim before repair(file, count) {
-  any cli.read<Command>(_, _, _, _, _) returned :repair(named, wanted) {
-    named == file and wanted.comment_count == count
-  }
+claim before repair(file, wanted) {
+  any cli.read<Command>(_, _, _, _, _) returned command { command == :repair(file, wanted) }
 }
 
 const exit_damaged: u8 = 1
@@ -157,17 +155,17 @@ fn set(file: cli.File, wanted: SetOptions) -> u8 {
   0
 }
 
-fn repair(file: cli.File, count: u8) -> u8 {
+fn repair(file: cli.File, wanted: RepairOptions) -> u8 {
   claim io.update.calls.size <= 1
   claim before io.update(path, _, _, _) { path == file.path() }
   claim (result == 0) == (io.update returned _)
 
   io.update(file.path(), contents => {
     claim if succeeds {
-      contents is some(before) and result == edits.repair(before, count)
+      contents is some(before) and result == edits.repair(before, wanted.repair())
     }
 
-    edits.repair(contents else fail io.error(file.path(), :missing), count)
+    edits.repair(contents else fail io.error(file.path(), :missing), wanted.repair())
   }) catch e {
     return match e {
       io.Error(error) => report_file_error(error)
@@ -175,6 +173,7 @@ fn repair(file: cli.File, count: u8) -> u8 {
       Padded(padded) => refuse(exit_damaged, file, report.padded(padded))
       Damage(found) => refuse(exit_bad_command, file, report.damage(found))
       NoRecord(_) => refuse(exit_bad_command, file, "there's no SAUCE record to repair")
+      NotPadded(_) => refuse(exit_bad_command, file, "there's no padded SAUCE record to trim")
     }
   }
 
@@ -186,6 +185,6 @@ fn main() -> u8 {
   match command {
     :show(files) => show_all(files)
     :set(file, wanted) => set(file, wanted)
-    :repair(file, wanted) => repair(file, wanted.comment_count)
+    :repair(file, wanted) => repair(file, wanted)
   }
 }

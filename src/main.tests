@@ -457,11 +457,13 @@ test "show points out comments that a count of 0 may be hiding" with scenarios {
   })
 }
 
+const padding_advice = "of padding, which `sauce repair FILE --trim-padding` removes"
+
 test "a padded file doesn't get a second record" with scenarios {
   command =
     each("set a.ans --title Wyrm", "set a.ans --add-comment Hi", "repair a.ans --comment-count 1")
   with_file(concat([lair(), [0x1a; 41]]), () => {
-    expect_refused(command, 1, "the record is followed by 41 bytes of padding")
+    expect_refused(command, 1, "the record is followed by 41 bytes {padding_advice}")
   })
 }
 
@@ -471,8 +473,52 @@ test "show prints a padded file's credits, without its comments" with scenarios 
     expect run_command("show a.ans") == CommandResult {
       exit_code: 1,
       stdout: shown_credits,
-      stderr: "sauce: a.ans: the record is followed by {amount} of padding\n",
+      stderr: "sauce: a.ans: the record is followed by {amount} {padding_advice}\n",
     }
+  })
+}
+
+const shown_lair = "{shown_credits}  comment 1    Drawn for the Lair\n"
+
+test "trimming the padding gives the file back" with scenarios {
+  with_file(concat([lair(), [0x1a; 41]]), () => {
+    expect run_command("repair a.ans --trim-padding") == CommandResult {}
+    expect saved() == lair()
+    expect run_command("show a.ans") == CommandResult { stdout: shown_lair }
+  })
+}
+
+test "trimming leaves a damaged count for the next repair" with scenarios {
+  with_file(concat([lair(count: 9), "\r\n"]), () => {
+    expect run_command("repair a.ans --trim-padding") == CommandResult {}
+    expect saved() == lair(count: 9)
+  })
+}
+
+test "only a padded file is trimmed" with scenarios {
+  contents = each(
+    lair(),
+    concat([art, [0x1a; 200]]),
+    concat([lair(), [0x1a; 1025]]),
+    Sample { version: "01" }.file(),
+  )
+
+  with_file(contents, () => {
+    expect_refused("repair a.ans --trim-padding", 2, "there's no padded SAUCE record to trim")
+  })
+}
+
+test "repair takes just one kind of repair" with scenarios {
+  (flags, reason) = each(
+    ("", "--comment-count or --trim-padding is needed"),
+    ("--trim-padding --comment-count 1", "--trim-padding can't be used with another option"),
+  )
+
+  contents = each(lair(), concat([lair(), "\n"]))
+  with_file(contents, () => {
+    expect run_command("repair a.ans {flags}")
+      == CommandResult { exit_code: 2, stderr: "sauce: {reason} (see --help)\n" }
+    expect saved() == contents
   })
 }
 
@@ -490,6 +536,12 @@ test "two commands at once act as if one ran after the other" with scenarios {
   with_file(contents, () => check_concurrent(first.arguments, second.arguments))
 }
 
+test "a trim takes turns with another command" with scenarios {
+  trim = "repair a.ans --trim-padding"
+  other = each(trim, Concurrent.comment.arguments)
+  with_file(concat([lair(), [0x1a; 41]]), () => check_concurrent(trim, other))
+}
+
 test "whatever fails, set leaves the old file or the new one" with scenarios {
   with_file(each(concat([art]), Sample { count: 2 }.file(["First", "Second"])), () => {
     check_all_or_nothing("set a.ans --title Wyrm --clear-comments --add-comment Only")
@@ -500,6 +552,10 @@ test "whatever fails, repair leaves the old file or the new one" with scenarios 
   with_file(Sample { count: 9 }.file(["First"]), () => {
     check_all_or_nothing("repair a.ans --comment-count 1")
   })
+}
+
+test "whatever fails, a trim leaves the old file or the new one" with scenarios {
+  with_file(concat([lair(), [0x1a; 41]]), () => check_all_or_nothing("repair a.ans --trim-padding"))
 }
 
 test "a full disk is reported, and leaves the file as it was" with scenarios {

@@ -1,6 +1,6 @@
 // The options of the commands that edit, and the changes that they ask for.
 import cli
-import ./edits { Changes, CommentChanges, Correction, Credit, Line }
+import ./edits { Changes, CommentChanges, Correction, Credit, Line, Repair }
 import ./fields { Misfit }
 import ./layout { Field }
 
@@ -35,10 +35,24 @@ const set_option_names: List<Text> = [
 fn is_set_option(text: Str) -> Bool { set_option_names.has(text.cut('=').0) }
 
 pub data RepairOptions {
-  comment_count: u8,  // the true number of comment lines. 0 treats all before the record as artwork
+  // the true number of comment lines. 0 treats all before the record as artwork
+  comment_count: u8?,
+  trim_padding: Bool,  // remove the padding that a transfer left after the record
 }
+  where trim_padding or comment_count is not none, "--comment-count or --trim-padding is needed",
+    not trim_padding or comment_count is none, "--trim-padding can't be used with another option"
 
 pub RepairOptions is cli.Cli
+
+pub fn RepairOptions.repair(self) -> Repair {
+  claim match result {
+    :count(count) => @comment_count == count and not @trim_padding
+    :trim_padding => @trim_padding and @comment_count is none
+  }
+
+  count = @comment_count else return :trim_padding
+  :count(count)
+}
 
 pub data BadOption { name: Text, misfit: Misfit }
 

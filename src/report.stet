@@ -32,7 +32,8 @@ pub fn unknown_version(problem: UnknownVersion) -> Text {
 }
 
 pub fn padded(found: Padded) -> Text {
-  "the record is followed by {found.padding_size.with_noun("byte", "bytes")} of padding"
+  amount = if found.padding_size == 1 { "1 byte" } else { "{found.padding_size} bytes" }
+  "the record is followed by {amount} of padding, which `sauce repair FILE --trim-padding` removes"
 }
 
 pub fn damage(found: Damage) -> Text {

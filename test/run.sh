@@ -83,6 +83,13 @@ expect_text err '--comment-count 255'
 expect_exit 0 "$PROGRAM" repair large.bin --comment-count 255
 cmp large.sound large.bin
 
+# The most padding that counts.
+head -c 1024 /dev/zero >> large.bin
+expect_exit 1 "$PROGRAM" set large.bin --title Wyrm
+expect_text err '1024 bytes of padding'
+expect_exit 0 "$PROGRAM" repair large.bin --trim-padding
+cmp large.sound large.bin
+
 expect_exit 0 "$PROGRAM" set large.bin --clear-comments
 test "$(wc -c < large.bin)" -eq $((size + 129))
 head -c $size large.bin | cmp large.original -
