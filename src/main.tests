@@ -522,6 +522,17 @@ test "repair takes just one kind of repair" with scenarios {
   })
 }
 
+test "comments that the size counts as artwork can be unlocked" with scenarios {
+  with_file(lair(file_size: 87), () => {
+    expect run_command("show a.ans").exit_code == 1
+    expect run_command("repair a.ans --comment-count 1").exit_code == 2
+
+    expect run_command("repair a.ans --comment-count 1 --fix-size") == CommandResult {}
+    expect saved() == lair()
+    expect run_command("show a.ans") == CommandResult { stdout: shown_lair }
+  })
+}
+
 table Concurrent | arguments: Str {
   show           | "show a.ans"
   title          | "set a.ans --title Wyrm"
