@@ -533,6 +533,39 @@ test "comments that the size counts as artwork can be unlocked" with scenarios {
   })
 }
 
+// The commands that a message advises for a.ans, in its order.
+fn advised_commands(message: Str) -> List<Text> {
+  message.split('`')
+    .filter_map(part => part.strip_prefix("sauce "))
+    .map(command => command.replace("FILE", "a.ans"))
+}
+
+// The sizes point at every byte of the artwork, the old comments and the new one.
+test "whatever the size, a comment can be added, if need be after the repair that's advised"
+    with scenarios {
+  set_time_limit(120s)
+  (body, comments) = each(
+    ("{art}\u{1a}", List<Str>()),
+    ("{art}\u{1a}", List.filled(1, "First"[..])),
+    ("{art}", List.filled(1, "\u{1a}COMNT"[..])),
+  )
+
+  var sample = Sample { file_size: u32(each(0..=150)), count: u8(comments.size) }
+  with_file(concat([body, comment_block(comments), sample.record()]), () => {
+    attempt = run_command("set a.ans --add-comment COMNT")
+    if attempt.exit_code != 0 {
+      advised = advised_commands(attempt.stderr)
+      expect advised.size == 1
+      expect run_command(advised[0]) == CommandResult {}
+      expect run_command("set a.ans --add-comment COMNT") == CommandResult {}
+      sample.file_size = u32(art.size)
+    }
+
+    sample.count += 1
+    expect saved() == concat([body, comment_block(comments + ["COMNT"]), sample.record()])
+  })
+}
+
 table Concurrent | arguments: Str {
   show           | "show a.ans"
   title          | "set a.ans --title Wyrm"
