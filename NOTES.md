@@ -1,31 +1,30 @@
 # Notes
 
 ## Open questions about the spec
-- **What if a corrupt count lands on the letters COMNT inside the artwork?** The spec only calls a count damaged if it misses the marker. Here it's also damaged in two more cases. Any other wrong file size isn't damage, because old tools often wrote one.
-  - The record's file size points past that marker, at something that can follow artwork: an end-of-file mark (0x1A), another COMNT or the record itself.
-  - The supposed comments hold an end-of-file mark, as their last byte or just before a COMNT, and the size doesn't say that the artwork ends where they start. A size of 0 only says so if it points at a mark.
-- **Should comments be edited when there's no end-of-file mark before them, and the size is wrong?** They are. If they're really artwork that a corrupt count landed on, that artwork is lost, and nothing in the file tells the two apart. Refusing would save it, but would also lock the real comments of every such file.
-- **What if an old tool counted the comments in the file size?** That file has the same bytes as one whose artwork ends with COMNT and whole lines, and whose count is corrupt. The artwork comes first, so it's called damaged: its credits can be set, but its comments aren't shown or edited, a repair to their count is refused, and a repair to 0 keeps them as artwork. Should there be a way to repair the size?
 - **Should a comment edit be refused when a count of 0 seems to hide comments?** Only `show` notes them. `--clear-comments` succeeds and leaves them, and `--add-comment` starts a second block after them. A repair can't reach them again until that block is cleared.
-- **Should an edit keep the file's modification time?** It doesn't, and an archive may have no other record of a file's age.
 
 ## Rules that must always hold
-1. No edit changes, moves or drops a byte of my artwork.
+1. No edit changes, moves or drops a byte of my artwork. With `--fix-size`, I say where it ends.
 2. If the comment count is damaged, I'm told, and any edit that would have to guess where the artwork ends is refused.
 3. However often I edit a file, it never gets an extra record, even if it's padded.
 4. What I type is stored whole, or refused. It's never cut.
 5. Whatever I didn't ask to change stays byte for byte, including the type-specific fields and the font.
 6. An edit happens completely or not at all, even if it's refused, the disk fails or another edit runs beside it.
 7. If my file was sound before an edit, it's sound after it.
+8. No repair changes a byte before the record. A count repair leaves the file sound, and trimming removes only padding.
 
 ## Other rules
 - Only the last 128 bytes, or the last before any padding, can be the record. An older record further up counts as artwork.
-- A new record comes after a new end-of-file mark, even if the artwork ends with one. It has the data type "none", blank text and the artwork's size, or 0 from 4 GiB up. An existing record's file size is never corrected, and a missing mark is never added.
+- A new record comes after a new end-of-file mark, even if the artwork ends with one. It has the data type "none", blank text and the artwork's size, or 0 from 4 GiB up. An existing record's file size is only corrected by `--fix-size`, and a missing mark is never added.
 - A file whose last 128 bytes start with SAUCE and a version other than 00 is neither interpreted nor edited.
 - `--trim-padding` doesn't look at the count, so a trimmed file may still need a count repair. A file with an unknown version isn't padded, so trimming it is refused with exit code 2.
 - A record that was cut short and then padded to at least its full length counts as whole, with padding for its missing bytes.
+- A count that reaches a COMNT is damaged in two cases. Any other wrong file size isn't damage, because old tools often wrote one.
+  - The record's file size points past that marker, at something that can follow artwork: an end-of-file mark (0x1A), another COMNT or the record itself.
+  - The supposed comments hold an end-of-file mark, as their last byte or just before a COMNT, and the size doesn't say that the artwork ends where they start. A size of 0 only says so if it points at a mark. So `--fix-size` can't overrule this if the comments start the file, or from 4 GiB up.
+- Each report of those two cases names `--fix-size`, and warns that the lines could be artwork. `--fix-size` on a padded file is refused with exit code 1, like any count repair.
 - A count of 0 is never damage. If a COMNT block seems to be there anyway, `show` notes it, and edits treat it as artwork until the count is repaired.
-- A comment edit is refused, with exit code 2, if the record's wrong file size would make the new comments look like artwork. That happens if it points just past their last line or at a COMNT in their text, or if the edit puts a COMNT straight after an end-of-file mark in an old line. Another number of lines, or other wording, gets around it.
+- A comment edit is refused, with exit code 2, if the record's wrong file size would make the new comments look like artwork. That happens if it points just past their last line or at a COMNT in their text, or if the edit puts a COMNT straight after an end-of-file mark in an old line. The message names the `--fix-size` repair that keeps the present count.
 - One `set` clears comments first, then replaces lines, and then adds lines, whatever the order of its options. Giving two texts for one field or line is refused.
 - `--replace-comment` refuses a text that's one of `set`'s own options, such as `--help` or `--title=X`, since its real text was probably left out.
 - `--date` takes YYYY-MM-DD or CCYYMMDD, and the day has to exist. A stored date that isn't valid is shown as it is and marked, and isn't damage.

@@ -30,6 +30,15 @@ If the count points outside the file, to a spot without the COMNT marker, or to 
 
 That changes only the count's byte, and refuses a count that would itself be damaged. A count of 0 always fits, and keeps everything before the record as artwork. Look at the comments with `show` afterward, since a later comment edit treats those lines as comments.
 
+## A wrong file size
+A wrong size can make real comments look like artwork, as when an old tool counted them in it. The artwork comes first, so the count is called damaged, or a comment edit is refused. If you know where the comments start, overrule that:
+
+    sauce repair dragon.ans --comment-count 1 --fix-size
+
+That ignores the old size, and stores the count and the size that goes with it: the number of bytes before the comments, or before the record if the count is 0, less one if the last of them is 0x1A. From 4 GiB up it's 0. It changes no other byte, and is refused if the file would still be damaged.
+
+`--fix-size` is your word on where the artwork ends. If those lines are really artwork, a later comment edit changes or removes them.
+
 ## A padded record
 A transfer such as XMODEM can leave padding after the record. A file is padded if its last 128 bytes don't start with SAUCE, but it ends with a SAUCE00 record and then 1 to 1,024 bytes that are each 0x1A, zero, CR or LF. If the record fits in several places, it's the last. `show` prints a padded file's credits without its comments, and `set` and count repairs are refused until you remove the padding:
 
@@ -49,7 +58,7 @@ That removes just the padding, and takes no other option. Anything else, such as
 ## What's proved, and what's tested
 Proved, for every file, of the bytes that an edit or a repair works out:
 - The artwork is kept byte for byte. The artwork is all that comes before the comment block, or before the record if the count is 0 or damaged, or the whole file if there's no record. Padding isn't artwork.
-- If the record's file size is right, no run of edits and repairs costs any artwork, whatever the count says. The artwork has to be followed by an end-of-file mark, a comment block or the record. A record that `sauce` adds has the right size, for artwork under 4 GiB.
+- If the record's file size is right, no run of edits and repairs without `--fix-size` costs any artwork, whatever the count says. The artwork has to be followed by an end-of-file mark, a comment block or the record. A record that `sauce` adds has the right size, for artwork under 4 GiB.
 - If the artwork is followed by an end-of-file mark, and then by the comments or the record, that holds with a wrong size too, unless the size points at a COMNT in the artwork, or at a mark just before one.
 - After the artwork come one record and the comments that it counts. A record is only added to a file that has none, and is blank but for the size and what you typed.
 - Comment edits are refused if the count is damaged. A file whose size and count are both right is never called damaged, as long as it has some artwork or an end-of-file mark.
@@ -57,13 +66,15 @@ Proved, for every file, of the bytes that an edit or a repair works out:
 - Otherwise `set` only refuses to work out an edit for text that doesn't fit, a bad date, an unknown version, padding, a line number that doesn't exist or more than 255 comments.
 - Each option's text is stored whole, in its own field or line, and none is dropped. The other comment lines and the rest of the record, including the type-specific fields and the font, keep their bytes.
 - A padded file never gets a second record. It can always be trimmed, which removes only padding, and no other file can.
-- No repair changes a byte before the record. A count repair changes only the count, and leaves the file sound.
+- No repair changes a byte before the record. A count repair changes only the count, and with `--fix-size` the size, and leaves the file sound.
+- `--fix-size` stores the size given above, whatever the old one was. With the true count, it makes a file whose size and count are both right, if the artwork is under 4 GiB and there's some artwork or a mark.
 
 Proved of the commands:
 - `set` and `repair` save just those bytes, in one update of the file that was named, and report success just if that update succeeded. Nothing else writes a file.
 - `show` gives code 1 to a file that it has read just if its count is damaged, it's padded or its version is unknown.
 
 Where the proofs stop:
+- The two promises about a run of edits and repairs leave out `--fix-size`. After it, they hold for the artwork that you named.
 - If a corrupt count lands on the letters COMNT in the artwork, and the file size is wrong too, the end-of-file mark is the only clue. If it's missing, or the size agrees with the corrupt count, a comment edit takes the rest of the artwork for comments. A good file can have the very same bytes.
 - They start at the parsed command line, and end at the standard library's `io.update`. They cover calls that return, and so not running out of memory.
 - They take the code page's table as given. It's tested against the published one, for every character.

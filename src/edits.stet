@@ -19,7 +19,10 @@ pub data CommentChanges {
 
 pub data Changes { credits: List<Credit> = [], comments: CommentChanges = CommentChanges {} }
 
-pub type CommentError = no_such_comment(number: Int) | too_many(count: Int) | stale_size
+pub type CommentError =
+  | no_such_comment(number: Int)
+  | too_many(count: Int)
+  | stale_size(stored_count: u8)
 
 // Makes all of the changes, after adding a record if the file has none.
 pub fn apply(file: [u8], changes: Changes) -> List<u8> {
@@ -37,7 +40,7 @@ pub fn apply(file: [u8], changes: Changes) -> List<u8> {
     }
   }
 
-  claim if fails CommentError.stale_size {
+  claim if fails CommentError.stale_size(_) {
     (rules.has_record(file) and rules.stated_size(file) > rules.artwork_size(file))
       or (changed_lines(rules.comments(file), changes.comments) returns lines
         and rules.mark_would_mislead(file, lines))
@@ -80,7 +83,7 @@ pub fn apply(file: [u8], changes: Changes) -> List<u8> {
   edited
 }
 
-pub type Repair = count(u8) | trim_padding
+pub type Repair = count(u8) | count_and_size(u8) | trim_padding
 
 pub data NoRecord {}
 pub data NotPadded {}
@@ -88,6 +91,7 @@ pub data NotPadded {}
 pub fn repair(file: [u8], wanted: Repair) -> List<u8> {
   match wanted {
     :count(count) => repair_count(file, count)
+    :count_and_size(count) => repair_count_and_size(file, count)
     :trim_padding => trim_padding(file)
   }
 }
@@ -109,6 +113,34 @@ fn repair_count(file: [u8], count: u8) -> List<u8> {
 
   var repaired = copy file
   repaired[file.size - record_size + layout.count_offset] = count
+  repaired
+}
+
+// Takes the user's word on where the artwork ends, whatever the old size says.
+fn repair_count_and_size(file: [u8], count: u8) -> List<u8> {
+  claim succeeds == (rules.has_record(file) and not rules.is_bad_with_own_size(file, count))
+  claim if succeeds {
+    size = rules.size_before(file, count)
+    rules.count(result) == count
+      and rules.stated_size(result) == (if size <= 0xffff_ffff { size } else { 0 })
+      and not rules.is_damaged(result)
+  }
+
+  claim if succeeds {
+    result.size == file.size and every at in 0..file.size {
+      offset = at - (file.size - 128)
+      90 <= offset < 94 or offset == 104 or result[at] == file[at]
+    }
+  }
+
+  if layout.find_record(file) is none { fail NoRecord {} }
+  size = layout.size_for_count(file, count)
+
+  var repaired = copy file
+  record_start = file.size - record_size
+  repaired.store_le32(record_start + layout.file_size_offset, size)
+  repaired[record_start + layout.count_offset] = count
+  if layout.check_count(repaired, count) is some(damage) { fail damage }
   repaired
 }
 
@@ -150,6 +182,7 @@ fn change_comments(edit file: List<u8>, changes: CommentChanges) {
 
   parts = layout.split(file)
   body_size = parts.body.size
+  stored_count = layout.comment_count(file)
   lines = changed_lines(parts.comment_lines, changes)
   count = u8.of(lines.size / line_size) else fail CommentError.too_many(lines.size / line_size)
 
@@ -163,7 +196,7 @@ fn change_comments(edit file: List<u8>, changes: CommentChanges) {
 
   // With a stale file size, the new comments can look like artwork, and the next edit would call
   // that damage.
-  if layout.check_count(file, count) is not none { fail CommentError.stale_size }
+  if layout.check_count(file, count) is not none { fail CommentError.stale_size(stored_count) }
 }
 
 fn changed_lines(stored: [u8], changes: CommentChanges) -> List<u8> {

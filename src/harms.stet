@@ -22,6 +22,7 @@ spec fn wraps(file: [u8], artwork: [u8]) -> Bool {
 }
 
 // Each of these three ends where the last two start, so they cover any run of edits and repairs.
+// They leave out a repair of the size, which is the user's word on where the artwork ends.
 
 pub proof fn first_edit_wraps_artwork(artwork: [u8], changes: Changes) {
   require artwork.size <= 0xffff_ffff
@@ -35,7 +36,7 @@ pub proof fn no_edit_costs_artwork(file: [u8], artwork: [u8], changes: Changes) 
 }
 
 pub proof fn no_repair_costs_artwork(file: [u8], artwork: [u8], wanted: Repair) {
-  require wraps(file, artwork)
+  require wraps(file, artwork), wanted is not :count_and_size(_)
   claim if edits.repair(file, wanted) returns repaired { wraps(repaired, artwork) }
 }
 
@@ -82,7 +83,7 @@ pub proof fn no_edit_costs_marked_artwork(file: [u8], artwork: [u8], changes: Ch
 }
 
 pub proof fn no_repair_costs_marked_artwork(file: [u8], artwork: [u8], wanted: Repair) {
-  require marks_end_of(file, artwork)
+  require marks_end_of(file, artwork), wanted is not :count_and_size(_)
   claim if edits.repair(file, wanted) returns repaired { marks_end_of(repaired, artwork) }
 }
 
@@ -94,16 +95,31 @@ pub proof fn good_file_is_accepted(file: [u8], artwork: [u8], changes: Changes) 
   // With neither artwork nor a mark, a right size of 0 can't be told from one that wasn't stored.
   require not artwork.is_empty() or file[0] == 0x1a
   claim layout.split(file) succeeds
-  claim not (edits.apply(file, changes) fails CommentError.stale_size)
+  claim not (edits.apply(file, changes) fails CommentError.stale_size(_))
 }
 
-// The comments are as many as the record says, and come straight after the artwork or its mark.
+// Whatever the size and the count were, a repair of both with the true count makes such a file.
+pub proof fn true_count_makes_good_file(file: [u8], artwork: [u8], count: u8) {
+  require rules.has_record(file), file.starts_with(artwork), has_lines(file, artwork, count)
+  require artwork.size <= 0xffff_ffff
+
+  // With no mark, there has to be some artwork, and its last byte mustn't pass for one.
+  require file[artwork.size] == 0x1a or (artwork.last() is some(last) and last != 0x1a)
+  claim edits.repair(file, :count_and_size(count)) returns repaired
+    and wraps(repaired, artwork)
+    and has_true_count(repaired, artwork)
+}
+
 spec fn has_true_count(file: [u8], artwork: [u8]) -> Bool {
+  has_lines(file, artwork, rules.record_byte(file, 104))
+}
+
+// There are this many comments, and they come straight after the artwork or its mark.
+spec fn has_lines(file: [u8], artwork: [u8], count: Int) -> Bool {
   if file.size < artwork.size + 128 { return false }
 
   between = file[artwork.size..file.size - 128]
   block = if between.starts_with("\u{1a}") { between[1..] } else { between }
-  count = Int(file[file.size - 24])
   if count == 0 {
     block.is_empty()
   } else {

@@ -7,9 +7,8 @@ pub const record_size = 128
 pub const line_size = 64
 pub const end_of_file_mark: u8 = 0x1a
 pub const comment_marker = "COMNT"
+pub const file_size_offset = 90
 pub const count_offset = 104
-
-const file_size_offset = 90
 
 const record_id = "SAUCE"
 const known_version = "00"
@@ -73,12 +72,13 @@ pub fn find_padding(file: [u8]) -> Size? {
 pub fn blank_record(artwork_size: Size) -> List<u8> {
   var record = concat([record_id, known_version])
   record.grow_to(file_size_offset, ' ')
-
-  // The format says to write 0 for a size that doesn't fit.
-  record.put_le32(u32.of(artwork_size) else 0)
+  record.put_le32(stored_size(artwork_size))
   record.grow_to(record_size, 0)
   record
 }
+
+// The format says to write 0 for a size that doesn't fit.
+fn stored_size(artwork_size: Size) -> u32 { u32.of(artwork_size) else 0 }
 
 pub fn Field.bytes_in(self, record: [u8]) -> [u8] {
   require record.size == record_size
@@ -135,6 +135,15 @@ pub fn counts_with_marker(file: [u8]) -> List<u8> {
   }
 
   counts
+}
+
+// The file size to store if this count is the true one.
+pub fn size_for_count(file: [u8], count: u8) -> u32 {
+  require file.size >= record_size
+
+  start = metadata_start(file, count)
+  if start < 0 { fail Damage { count, problem: :outside_file } }
+  stored_size(if file[..start].last() == end_of_file_mark { start - 1 } else { start })
 }
 
 // The record's file size, which is the artwork's size if it's right.

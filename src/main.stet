@@ -13,7 +13,7 @@ import ./rules
 type Command =
   | show(files: Files)  // print each file's credits and comments
   | set(file: cli.File, SetOptions)  // change a file's credits, and add a record if it has none
-  | repair(file: cli.File, RepairOptions)  // correct a comment count, or remove padding
+  | repair(file: cli.File, RepairOptions)  // correct a comment count or size, or remove padding
 
 type Files = List<cli.File> where it.size > 0
 
@@ -47,6 +47,12 @@ fn complain(exit_code: u8, file: cli.File, message: Str) -> u8 {
   exit_code
 }
 
+// Follows a message about damage with the way to overrule it, if there is one.
+fn tell_damage(file: cli.File, damage: Damage, message: Str) {
+  tell(file, message)
+  if report.overruling(damage) is some(advice) { tell(file, advice) }
+}
+
 fn report_file_error(error: io.Error) -> u8 {
   io.report(exit_file_error, "sauce: {system.unquoted_line(error.unquoted())}")
 }
@@ -78,7 +84,7 @@ fn show(file: cli.File) -> u8 {
 
   print_rows(report.credits(record))
   parts = layout.split(contents) catch Damage(damage) {
-    tell(file, "damaged: {report.damage(damage)}")
+    tell_damage(file, damage, "damaged: {report.damage(damage)}")
     for line in report.repairs(layout.counts_with_marker(contents)) { tell(file, line) }
     return exit_damaged
   }
@@ -142,14 +148,20 @@ fn set(file: cli.File, wanted: SetOptions) -> u8 {
       io.Error(error) => report_file_error(error)
       UnknownVersion(problem) => refuse(exit_damaged, file, report.unknown_version(problem))
       Padded(padded) => refuse(exit_damaged, file, report.padded(padded))
-      Damage(found) =>
-        refuse(exit_damaged, file, "{report.damage(found)}, so the artwork's end is unknown")
+      Damage(found) => {
+        tell_damage(
+          file,
+          found,
+          "not changed: {report.damage(found)}, so the artwork's end is unknown",
+        )
+        exit_damaged
+      }
       CommentError(problem) => refuse(exit_bad_command, file, report.comment_error(problem))
     }
   }
 
   if damage is some(found) {
-    tell(file, "saved, but still damaged: {report.damage(found)}")
+    tell_damage(file, found, "saved, but still damaged: {report.damage(found)}")
   }
 
   0
@@ -171,7 +183,12 @@ fn repair(file: cli.File, wanted: RepairOptions) -> u8 {
       io.Error(error) => report_file_error(error)
       UnknownVersion(problem) => refuse(exit_damaged, file, report.unknown_version(problem))
       Padded(padded) => refuse(exit_damaged, file, report.padded(padded))
-      Damage(found) => refuse(exit_bad_command, file, report.damage(found))
+      Damage(found) if wanted.fix_size =>
+        refuse(exit_bad_command, file, "even with --fix-size, {report.damage(found)}")
+      Damage(found) => {
+        tell_damage(file, found, "not changed: {report.damage(found)}")
+        exit_bad_command
+      }
       NoRecord(_) => refuse(exit_bad_command, file, "there's no SAUCE record to repair")
       NotPadded(_) => refuse(exit_bad_command, file, "there's no padded SAUCE record to trim")
     }

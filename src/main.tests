@@ -269,13 +269,15 @@ test "a damaged count refuses every comment edit, and the rest of that command" 
   })
 }
 
-test "a comment edit that would leave the file looking damaged is refused" with scenarios {
-  reason = "the record's file size is wrong, and would make these comments look like artwork"
+fn stale_size_reason(count: Int) -> Text {
+  "the record's file size is wrong, and would make these comments look like artwork. `sauce repair FILE --comment-count {count} --fix-size` corrects it"
+}
 
+test "a comment edit that would leave the file looking damaged is refused" with scenarios {
   // The comment block starts at 15, so its first line runs from 20 to 84.
   (file_size, text) = each((u32(84), "One"), (u32(20), "COMNT"))
   with_file(Sample { file_size }.file(), () => {
-    expect_refused("set a.ans --title Wyrm --add-comment {text}", 2, reason)
+    expect_refused("set a.ans --title Wyrm --add-comment {text}", 2, stale_size_reason(0))
 
     expect run_command("set a.ans --add-comment '' --add-comment {text}") == CommandResult {}
     expect saved() == Sample { file_size, count: 2 }.file(["", text])
@@ -284,9 +286,8 @@ test "a comment edit that would leave the file looking damaged is refused" with 
 }
 
 test "so is one that would put a marker after a mark in an old comment" with scenarios {
-  reason = "the record's file size is wrong, and would make these comments look like artwork"
   with_file(Sample { file_size: 0, count: 2 }.file(["\u{1a}".pad_start(64), "Two"]), () => {
-    expect_refused("set a.ans --replace-comment 2 COMNT", 2, reason)
+    expect_refused("set a.ans --replace-comment 2 COMNT", 2, stale_size_reason(2))
     expect run_command("set a.ans --replace-comment 2 Deux") == CommandResult {}
   })
 }
@@ -387,21 +388,30 @@ test "a repair to 0 keeps the doubtful bytes, even through later edits" with sce
 
 test "repair needs a record" with scenarios {
   with_file(art, () => {
-    expect_refused("repair a.ans --comment-count 0", 2, "there's no SAUCE record to repair")
+    expect_refused(
+      "repair a.ans --comment-count 0 {each("", "--fix-size")}",
+      2,
+      "there's no SAUCE record to repair",
+    )
   })
 }
 
 test "repair leaves another version's record alone, and doesn't create a file" with scenarios {
   with_file(Sample { version: "01", count: 9 }.file(), () => {
     reason = "the record has version \"01\", and only 00 is understood"
-    expect_refused("repair a.ans --comment-count 0", 1, reason)
+    expect_refused("repair a.ans --comment-count 0 {each("", "--fix-size")}", 1, reason)
     expect run_command("repair lost.ans --comment-count 0")
       == CommandResult { exit_code: 3, stderr: "sauce: lost.ans: no such file or folder\n" }
     expect read_file_bytes("lost.ans") is none
   })
 }
 
-test "a count that lands in the artwork is reported, and a repair can't bring it back"
+// The line that follows each report of a damaged count that reaches a marker.
+fn overruling(count: Int) -> Text {
+  "sauce: a.ans: the lines after that COMNT could be artwork. If you're sure that they're comments, run `sauce repair FILE --comment-count {count} --fix-size`"
+}
+
+test "a count that lands in the artwork is reported, and a plain repair can't bring it back"
     with scenarios {
   artwork = "{art}COMNT{"#".repeat(64)}"
   sample = Sample { file_size: u32(artwork.size), count: 1 }
@@ -413,14 +423,23 @@ test "a count that lands in the artwork is reported, and a repair can't bring it
       stdout: shown_credits,
       stderr: """
         sauce: a.ans: damaged: {damage}
+        {overruling(1)}
         sauce: a.ans: `sauce repair FILE --comment-count 0` treats everything before the record as artwork
 
         """,
     }
 
-    expect_refused("set a.ans --clear-comments", 1, "{damage}, so the artwork's end is unknown")
+    expect_refused(
+      "set a.ans --clear-comments",
+      1,
+      "{damage}, so the artwork's end is unknown\n{overruling(1)}",
+    )
+    expect run_command("set a.ans --title Dragon") == CommandResult {
+      stderr: "sauce: a.ans: saved, but still damaged: {damage}\n{overruling(1)}\n",
+    }
+
     expect run_command("repair a.ans --comment-count 0") == CommandResult {}
-    expect_refused("repair a.ans --comment-count 1", 2, damage)
+    expect_refused("repair a.ans --comment-count 1", 2, "{damage}\n{overruling(1)}")
     expect run_command("set a.ans --add-comment New") == CommandResult {}
     expect saved() == concat([artwork, comment_block(["New"]), sample.record()])
   })
@@ -431,9 +450,13 @@ test "a count that steps over the artwork's mark is reported, and can be repaire
   sample = Sample { file_size: 0, count: 2 }
   damage = "a comment count of 2 points to a COMNT that comes before the artwork's end-of-file mark"
   with_file(concat([body, comment_block(["Real"]), sample.record()]), () => {
-    expect_refused("set a.ans --clear-comments", 1, "{damage}, so the artwork's end is unknown")
+    expect_refused(
+      "set a.ans --clear-comments",
+      1,
+      "{damage}, so the artwork's end is unknown\n{overruling(2)}",
+    )
     expect run_command("repair a.ans --comment-count 1") == CommandResult {}
-    expect_refused("repair a.ans --comment-count 2", 2, damage)
+    expect_refused("repair a.ans --comment-count 2", 2, "{damage}\n{overruling(2)}")
     expect run_command("set a.ans --clear-comments") == CommandResult {}
     expect saved() == concat([body, Sample { ..sample, count: 0 }.record()])
   })
@@ -460,8 +483,12 @@ test "show points out comments that a count of 0 may be hiding" with scenarios {
 const padding_advice = "of padding, which `sauce repair FILE --trim-padding` removes"
 
 test "a padded file doesn't get a second record" with scenarios {
-  command =
-    each("set a.ans --title Wyrm", "set a.ans --add-comment Hi", "repair a.ans --comment-count 1")
+  command = each(
+    "set a.ans --title Wyrm",
+    "set a.ans --add-comment Hi",
+    "repair a.ans --comment-count 1",
+    "repair a.ans --comment-count 1 --fix-size",
+  )
   with_file(concat([lair(), [0x1a; 41]]), () => {
     expect_refused(command, 1, "the record is followed by 41 bytes {padding_advice}")
   })
@@ -512,6 +539,8 @@ test "repair takes just one kind of repair" with scenarios {
   (flags, reason) = each(
     ("", "--comment-count or --trim-padding is needed"),
     ("--trim-padding --comment-count 1", "--trim-padding can't be used with another option"),
+    ("--trim-padding --fix-size", "--trim-padding can't be used with another option"),
+    ("--fix-size", "--fix-size needs --comment-count"),
   )
 
   contents = each(lair(), concat([lair(), "\n"]))
@@ -530,6 +559,35 @@ test "comments that the size counts as artwork can be unlocked" with scenarios {
     expect run_command("repair a.ans --comment-count 1 --fix-size") == CommandResult {}
     expect saved() == lair()
     expect run_command("show a.ans") == CommandResult { stdout: shown_lair }
+  })
+}
+
+test "a repaired size counts all before the comments but one end-of-file mark" with scenarios {
+  (body, file_size) =
+    each(("", 0), ("\u{1a}", 0), ("Art", 3), ("Art\u{1a}", 3), ("Art\u{1a}\u{1a}", 4))
+  count = each(0, 2)
+  front = body + comment_block(List.filled(count, "Real"[..]))
+  with_file(concat([front, Sample { file_size: 0xdead_beef, count: 9 }.record()]), () => {
+    expect run_command("repair a.ans --comment-count {count} --fix-size") == CommandResult {}
+    expect saved()
+      == concat([front, Sample { file_size: u32(file_size), count: u8(count) }.record()])
+  })
+}
+
+test "a repair of the size is refused if the file would still be damaged" with scenarios {
+  (count, place) = each(
+    (1, "to a spot without the COMNT marker"),
+    (2, "to a COMNT that comes before the artwork's end-of-file mark"),
+    (3, "outside the file"),
+  )
+
+  // Nothing comes before the comments, so their size of 0 can't vouch for the mark in them.
+  with_file(concat([comment_block(["First", "\u{1a}COMNT"]), Sample {}.record()]), () => {
+    expect_refused(
+      "repair a.ans --comment-count {count} --fix-size",
+      2,
+      "even with --fix-size, a comment count of {count} points {place}",
+    )
   })
 }
 
@@ -594,7 +652,7 @@ test "whatever fails, set leaves the old file or the new one" with scenarios {
 
 test "whatever fails, repair leaves the old file or the new one" with scenarios {
   with_file(Sample { count: 9 }.file(["First"]), () => {
-    check_all_or_nothing("repair a.ans --comment-count 1")
+    check_all_or_nothing("repair a.ans --comment-count 1 {each("", "--fix-size")}")
   })
 }
 

@@ -37,21 +37,25 @@ fn is_set_option(text: Str) -> Bool { set_option_names.has(text.cut('=').0) }
 pub data RepairOptions {
   // the true number of comment lines. 0 treats all before the record as artwork
   comment_count: u8?,
+  fix_size: Bool,      // store the file size that goes with that count, and ignore the old one
   trim_padding: Bool,  // remove the padding that a transfer left after the record
 }
-  where trim_padding or comment_count is not none, "--comment-count or --trim-padding is needed",
-    not trim_padding or comment_count is none, "--trim-padding can't be used with another option"
+  where not trim_padding or (comment_count is none and not fix_size),
+    "--trim-padding can't be used with another option",
+    not fix_size or comment_count is not none, "--fix-size needs --comment-count",
+    trim_padding or comment_count is not none, "--comment-count or --trim-padding is needed"
 
 pub RepairOptions is cli.Cli
 
 pub fn RepairOptions.repair(self) -> Repair {
   claim match result {
-    :count(count) => @comment_count == count and not @trim_padding
-    :trim_padding => @trim_padding and @comment_count is none
+    :count(count) => @comment_count == count and not @fix_size and not @trim_padding
+    :count_and_size(count) => @comment_count == count and @fix_size and not @trim_padding
+    :trim_padding => @comment_count is none and not @fix_size and @trim_padding
   }
 
   count = @comment_count else return :trim_padding
-  :count(count)
+  if @fix_size { :count_and_size(count) } else { :count(count) }
 }
 
 pub data BadOption { name: Text, misfit: Misfit }

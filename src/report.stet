@@ -47,6 +47,16 @@ pub fn damage(found: Damage) -> Text {
   "a comment count of {found.count} points {place}"
 }
 
+// Says how to overrule the damage, if the count does reach a marker.
+pub fn overruling(found: Damage) -> Text? {
+  match found.problem {
+    :outside_file | :no_marker => none
+    :inside_artwork | :before_mark => "the lines after that COMNT could be artwork. If you're sure that they're comments, run {fix_size_command(found.count)}"
+  }
+}
+
+fn fix_size_command(count: u8) -> Text { "`sauce repair FILE --comment-count {count} --fix-size`" }
+
 // Finishes a sentence that starts with an option's name.
 pub fn misfit(problem: Misfit) -> Text {
   match problem {
@@ -67,8 +77,7 @@ pub fn comment_error(problem: CommentError) -> Text {
   match problem {
     :no_such_comment(number) => "there's no comment {number}"
     :too_many(count) => "that makes {count} comments, and only {u8.max_value()} fit"
-    :stale_size =>
-      "the record's file size is wrong, and would make these comments look like artwork"
+    :stale_size(count) => "the record's file size is wrong, and would make these comments look like artwork. {fix_size_command(count)} corrects it"
   }
 }
 

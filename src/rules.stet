@@ -59,6 +59,12 @@ pub spec fn stated_size(file: [u8]) -> Int {
     + 0x100_0000 * record_byte(file, 93)
 }
 
+// The bytes before this many comments, less an end-of-file mark at their end.
+pub spec fn size_before(file: [u8], lines: Int) -> Int {
+  start = step_back(file, lines)
+  if file.get(start - 1) == 0x1a { start - 1 } else { start }
+}
+
 // Artwork of this size would be followed by the record, an end-of-file mark or a comment marker.
 pub spec fn could_end_artwork(file: [u8], size: Int) -> Bool {
   record_start = file.size - 128
@@ -96,6 +102,17 @@ pub spec fn steps_over_mark(file: [u8], lines: Int) -> Bool {
 
 pub spec fn is_bad_count(file: [u8], lines: Int) -> Bool {
   misses_marker(file, lines) or overlaps_artwork(file, lines) or steps_over_mark(file, lines)
+}
+
+// The count would be damaged even with its own size. Only a size that's stored as 0 can leave a
+// mark in the comments in doubt.
+pub spec fn is_bad_with_own_size(file: [u8], lines: Int) -> Bool {
+  if misses_marker(file, lines) { return true }
+
+  start = step_back(file, lines)
+  lines > 0
+    and has_closing_mark(file[start + 5..file.size - 128])
+    and (start == 0 or size_before(file, lines) > 0xffff_ffff)
 }
 
 pub spec fn is_damaged(file: [u8]) -> Bool { is_bad_count(file, count(file)) }

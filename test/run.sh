@@ -83,6 +83,10 @@ expect_text err '--comment-count 255'
 expect_exit 0 "$PROGRAM" repair large.bin --comment-count 255
 cmp large.sound large.bin
 
+printf '\377\377\377\377' | dd of=large.bin bs=1 seek=$((count_at - 14)) conv=notrunc 2> /dev/null
+expect_exit 0 "$PROGRAM" repair large.bin --comment-count 255 --fix-size
+cmp large.sound large.bin
+
 # The most padding that counts.
 head -c 1024 /dev/zero >> large.bin
 expect_exit 1 "$PROGRAM" set large.bin --title Wyrm
