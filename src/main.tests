@@ -624,6 +624,14 @@ test "whatever the size, a comment can be added, if need be after the repair tha
   })
 }
 
+test "a comment edit doesn't bury comments behind a count of 0" with scenarios {
+  option = each("--add-comment Hi", "--clear-comments", "--replace-comment 1 Hi")
+  with_file(lair(count: 0), () => {
+    expect run_command("set a.ans {option}").exit_code == 1
+    expect saved() == lair(count: 0)
+  })
+}
+
 table Concurrent | arguments: Str {
   show           | "show a.ans"
   title          | "set a.ans --title Wyrm"
