@@ -29,6 +29,7 @@ pub fn apply(file: [u8], changes: Changes) -> List<u8> {
   claim if succeeds { rules.keeps_artwork(file, result) }
   claim if succeeds { rules.has_one_record(file, result) }
   claim if rules.is_damaged(file) and changes.comments != CommentChanges {} { fails Damage }
+  claim if rules.hides_comments(file) and changes.comments != CommentChanges {} { fails }
   claim if succeeds { rules.is_damaged(result) == rules.is_damaged(file) }
   claim if rules.has_other_version(file) { fails }
   claim if rules.is_padded(file) { fails Padded }

@@ -1,5 +1,5 @@
 // What must never happen to a user's file.
-import ./edits { Changes, CommentError, Repair }
+import ./edits { Changes, CommentChanges, CommentError, Repair }
 import ./fields
 import ./layout { Field }
 import ./options { SetOptions }
@@ -124,6 +124,16 @@ spec fn has_lines(file: [u8], artwork: [u8], count: Int) -> Bool {
     block.is_empty()
   } else {
     block.starts_with("COMNT") and block.size == 5 + 64 * count
+  }
+}
+
+// The file has real comments and a right size, but its count is 0. No edit takes them out of a
+// repair's reach, or claims to have changed the comments.
+pub proof fn no_edit_buries_comments(file: [u8], artwork: [u8], count: u8, changes: Changes) {
+  require wraps(file, artwork), has_lines(file, artwork, count), count > 0, rules.count(file) == 0
+  require not artwork.is_empty() or file[0] == 0x1a
+  claim if edits.apply(file, changes) returns edited {
+    changes.comments == CommentChanges {} and has_lines(edited, artwork, count)
   }
 }
 

@@ -117,6 +117,11 @@ pub spec fn is_bad_with_own_size(file: [u8], lines: Int) -> Bool {
 
 pub spec fn is_damaged(file: [u8]) -> Bool { is_bad_count(file, count(file)) }
 
+// The count is 0, but another would fit.
+pub spec fn hides_comments(file: [u8]) -> Bool {
+  has_record(file) and count(file) == 0 and any lines in 1..=255 { not is_bad_count(file, lines) }
+}
+
 // How many of the file's first bytes may be artwork. With a damaged count, that's all but the
 // record.
 pub spec fn artwork_size(file: [u8]) -> Int {
