@@ -1,7 +1,7 @@
 # Notes
 
 ## Open questions about the spec
-- **Should a comment edit be refused when a count of 0 seems to hide comments?** Only `show` notes them. `--clear-comments` succeeds and leaves them, and `--add-comment` starts a second block after them. A repair can't reach them again until that block is cleared.
+- **How can bytes that look like hidden comments be kept as artwork from 4 GiB up?** `--comment-count 0 --fix-size` stores a size of 0 there, so the other count still fits, and comment edits stay refused until the count is repaired to it. Rule 9 comes first. This only happens if the artwork ends with COMNT and whole lines, with no end-of-file mark.
 
 ## Rules that must always hold
 1. No edit changes, moves or drops a byte of my artwork. With `--fix-size`, I say where it ends.
@@ -12,6 +12,7 @@
 6. An edit happens completely or not at all, even if it's refused, the disk fails or another edit runs beside it.
 7. If my file was sound before an edit, it's sound after it.
 8. No repair changes a byte before the record. A count repair leaves the file sound, and trimming removes only padding.
+9. A comment edit never buries comments that `show` has noted.
 
 ## Other rules
 - Only the last 128 bytes, or the last before any padding, can be the record. An older record further up counts as artwork.
@@ -23,7 +24,7 @@
   - The record's file size points past that marker, at something that can follow artwork: an end-of-file mark (0x1A), another COMNT or the record itself.
   - The supposed comments hold an end-of-file mark, as their last byte or just before a COMNT, and the size doesn't say that the artwork ends where they start. A size of 0 only says so if it points at a mark. So `--fix-size` can't overrule this if the comments start the file, or from 4 GiB up.
 - Each report of those two cases names `--fix-size`, and warns that the lines could be artwork. `--fix-size` on a padded file is refused with exit code 1, like any count repair.
-- A count of 0 is never damage. If a COMNT block seems to be there anyway, `show` notes it, and edits treat it as artwork until the count is repaired.
+- A count of 0 is never damage, so `show` exits with 0 when it notes hidden comments. A comment edit of such a file is refused along with the rest of its command, and the message names every count that would fit.
 - A comment edit is refused, with exit code 2, if the record's wrong file size would make the new comments look like artwork. That happens if it points just past their last line or at a COMNT in their text, or if the edit puts a COMNT straight after an end-of-file mark in an old line. The message names the `--fix-size` repair that keeps the present count.
 - One `set` clears comments first, then replaces lines, and then adds lines, whatever the order of its options. Giving two texts for one field or line is refused.
 - `--replace-comment` refuses a text that's one of `set`'s own options, such as `--help` or `--title=X`, since its real text was probably left out.

@@ -28,7 +28,7 @@ If the count points outside the file, to a spot without the COMNT marker, or to 
 
     sauce repair dragon.ans --comment-count 2
 
-That changes only the count's byte, and refuses a count that would itself be damaged. A count of 0 always fits, and keeps everything before the record as artwork. Look at the comments with `show` afterward, since a later comment edit treats those lines as comments.
+That changes only the count's byte, and refuses a count that would itself be damaged. A count of 0 always fits, and keeps everything before the record as artwork, though comment edits stay refused while another count fits too (see below). Look at the comments with `show` afterward, since a later comment edit treats those lines as comments.
 
 ## A wrong file size
 A wrong size can make real comments look like artwork, as when an old tool counted them in it. The artwork comes first, so the count is called damaged, or a comment edit is refused. If you know where the comments start, overrule that:
@@ -38,6 +38,11 @@ A wrong size can make real comments look like artwork, as when an old tool count
 That ignores the old size, and stores the count and the size that goes with it: the number of bytes before the comments, or before the record if the count is 0, less one if the last of them is 0x1A. From 4 GiB up it's 0. It changes no other byte, and is refused if the file would still be damaged.
 
 `--fix-size` is your word on where the artwork ends. If those lines are really artwork, a later comment edit changes or removes them.
+
+## Comments behind a count of 0
+If the count is 0 but another count would fit, `show` prints a note, and comment edits are refused, since they would leave those comments behind or bury them. You can still set the credits. Either repair to that count, or keep those bytes as artwork:
+
+    sauce repair dragon.ans --comment-count 0 --fix-size
 
 ## A padded record
 A transfer such as XMODEM can leave padding after the record. A file is padded if its last 128 bytes don't start with SAUCE, but it ends with a SAUCE00 record and then 1 to 1,024 bytes that are each 0x1A, zero, CR or LF. If the record fits in several places, it's the last. `show` prints a padded file's credits without its comments, and `set` and count repairs are refused until you remove the padding:
@@ -50,7 +55,7 @@ That removes just the padding, and takes no other option. Anything else, such as
 | Exit code | Meaning |
 |-|-|
 | 0 | Done. That includes showing a file with no record, and setting the credits of a damaged one. |
-| 1 | The file's count is damaged, or its record is padded or has an unknown version. Nothing was changed. |
+| 1 | The file's count is damaged, its record is padded or has an unknown version, or a comment edit would bury comments. Nothing was changed. |
 | 2 | The command is wrong, or asks for something that doesn't fit. Nothing was changed. |
 | 3 | A file couldn't be read or saved. |
 | 101 | The output couldn't be written, or `sauce` has a bug. |
@@ -61,7 +66,8 @@ Proved, for every file, of the bytes that an edit or a repair works out:
 - If the record's file size is right, no run of edits and repairs without `--fix-size` costs any artwork, whatever the count says. The artwork has to be followed by an end-of-file mark, a comment block or the record. A record that `sauce` adds has the right size, for artwork under 4 GiB.
 - If the artwork is followed by an end-of-file mark, and then by the comments or the record, that holds with a wrong size too, unless the size points at a COMNT in the artwork, or at a mark just before one.
 - After the artwork come one record and the comments that it counts. A record is only added to a file that has none, and is blank but for the size and what you typed.
-- Comment edits are refused if the count is damaged. A file whose size and count are both right is never called damaged, as long as it has some artwork or an end-of-file mark.
+- Comment edits are refused if the count is damaged, or if it's 0 and another count would fit. So real comments behind a count of 0 are never buried, if the size is right and there's some artwork or an end-of-file mark.
+- A file whose size and count are both right is never called damaged or refused over hidden comments, as long as it has some artwork or a mark. A right size is the artwork's own, so this is for artwork under 4 GiB.
 - A sound file is still sound after an edit. That's checked on every comment edit, which is refused if a wrong file size would make the new comments look like artwork.
 - Otherwise `set` only refuses to work out an edit for text that doesn't fit, a bad date, an unknown version, padding, a line number that doesn't exist or more than 255 comments.
 - Each option's text is stored whole, in its own field or line, and none is dropped. The other comment lines and the rest of the record, including the type-specific fields and the font, keep their bytes.
@@ -71,11 +77,12 @@ Proved, for every file, of the bytes that an edit or a repair works out:
 
 Proved of the commands:
 - `set` and `repair` save just those bytes, in one update of the file that was named, and report success just if that update succeeded. Nothing else writes a file.
-- `show` gives code 1 to a file that it has read just if its count is damaged, it's padded or its version is unknown.
+- `show` gives code 1 to a file that it has read just if its count is damaged, it's padded or its version is unknown. It words a note about hidden comments for just the files whose comment edits are refused over them.
 
 Where the proofs stop:
 - The two promises about a run of edits and repairs leave out `--fix-size`. After it, they hold for the artwork that you named.
 - If a corrupt count lands on the letters COMNT in the artwork, and the file size is wrong too, the end-of-file mark is the only clue. If it's missing, or the size agrees with the corrupt count, a comment edit takes the rest of the artwork for comments. A good file can have the very same bytes.
+- If a count of 0 hides comments and the size counts them too, the file has the same bytes as a good one. There's no note, and they're artwork until you repair the count with `--fix-size`.
 - They start at the parsed command line, and end at the standard library's `io.update`. They cover calls that return, and so not running out of memory.
 - They take the code page's table as given. It's tested against the published one, for every character.
 

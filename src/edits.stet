@@ -24,12 +24,16 @@ pub type CommentError =
   | too_many(count: Int)
   | stale_size(stored_count: u8)
 
+// The count is 0, but these counts would find comments.
+pub data HiddenComments { counts: List<u8> }
+
 // Makes all of the changes, after adding a record if the file has none.
 pub fn apply(file: [u8], changes: Changes) -> List<u8> {
   claim if succeeds { rules.keeps_artwork(file, result) }
   claim if succeeds { rules.has_one_record(file, result) }
   claim if rules.is_damaged(file) and changes.comments != CommentChanges {} { fails Damage }
-  claim if rules.hides_comments(file) and changes.comments != CommentChanges {} { fails }
+  claim (fails HiddenComments)
+    == (rules.hides_comments(file) and changes.comments != CommentChanges {})
   claim if succeeds { rules.is_damaged(result) == rules.is_damaged(file) }
   claim if rules.has_other_version(file) { fails }
   claim if rules.is_padded(file) { fails Padded }
@@ -177,9 +181,13 @@ fn set_credits(edit file: List<u8>, credits: [Credit]) {
   }
 }
 
-// This cuts the file where the artwork ends, so it fails if the comment count is damaged.
+// This cuts the file where the artwork ends, so it fails if the comment count is damaged or may be
+// hiding comments.
 fn change_comments(edit file: List<u8>, changes: CommentChanges) {
   require file.size >= record_size
+
+  counts = layout.hidden_counts(file)
+  if not counts.is_empty() { fail HiddenComments { counts } }
 
   parts = layout.split(file)
   body_size = parts.body.size
@@ -264,6 +272,7 @@ spec fn can_apply(file: [u8], changes: Changes) -> Bool {
 
   stored = rules.comments(file)
   not rules.is_damaged(file)
+    and not rules.hides_comments(file)
     and has_valid_numbers(stored, changes.comments)
     and kept_count(stored, changes.comments) + changes.comments.additions.size <= 255
 }

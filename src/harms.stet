@@ -1,5 +1,5 @@
 // What must never happen to a user's file.
-import ./edits { Changes, CommentChanges, CommentError, Repair }
+import ./edits { Changes, CommentChanges, CommentError, HiddenComments, Repair }
 import ./fields
 import ./layout { Field }
 import ./options { SetOptions }
@@ -88,7 +88,7 @@ pub proof fn no_repair_costs_marked_artwork(file: [u8], artwork: [u8], wanted: R
 }
 
 // The opposite harm: a file whose size and count are both right is called damaged, or an edit is
-// refused over its size.
+// refused over its size or over comments that it doesn't have.
 pub proof fn good_file_is_accepted(file: [u8], artwork: [u8], changes: Changes) {
   require wraps(file, artwork), has_true_count(file, artwork)
 
@@ -96,6 +96,7 @@ pub proof fn good_file_is_accepted(file: [u8], artwork: [u8], changes: Changes) 
   require not artwork.is_empty() or file[0] == 0x1a
   claim layout.split(file) succeeds
   claim not (edits.apply(file, changes) fails CommentError.stale_size(_))
+  claim not (edits.apply(file, changes) fails HiddenComments)
 }
 
 // Whatever the size and the count were, a repair of both with the true count makes such a file.

@@ -124,10 +124,11 @@ pub fn check_count(file: [u8], count: u8) -> Damage? {
   none
 }
 
-// The counts above 0 that would fit the file. These are suggestions for a person, and no edit uses
-// them.
+// The counts above 0 that would fit the file. These are suggestions for a person, and no edit picks
+// one.
 pub fn counts_with_marker(file: [u8]) -> List<u8> {
   require file.size >= record_size
+  claim result.is_empty() == not rules.fits_some_count(file)
 
   var counts = List<u8>()
   for count in 1..=Int(u8.max_value()) {
@@ -135,6 +136,13 @@ pub fn counts_with_marker(file: [u8]) -> List<u8> {
   }
 
   counts
+}
+
+// The counts that would find comments which a count of 0 hides.
+pub fn hidden_counts(file: [u8]) -> List<u8> {
+  require file.size >= record_size
+
+  if comment_count(file) == 0 { counts_with_marker(file) } else { [] }
 }
 
 // The file size to store if this count is the true one.

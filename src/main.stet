@@ -3,7 +3,7 @@ import cli
 import io
 import printf
 import system
-import ./edits { Changes, CommentError, NoRecord, NotPadded }
+import ./edits { Changes, CommentError, HiddenComments, NoRecord, NotPadded }
 import ./layout { Damage, Padded, UnknownVersion }
 import ./options { BadOption, RepairOptions, SetOptions }
 import ./report
@@ -64,6 +64,10 @@ fn show(file: cli.File) -> u8 {
     path == file.path() and result == if is_bad { 1 } else { 0 }
   }
 
+  claim every io.read(_, _) returned bytes {
+    (report.uncounted_comments called) == rules.hides_comments(bytes)
+  }
+
   contents = io.read(file.path()) catch e { return report_file_error(e) }
   found = layout.find_record(contents) catch e {
     return match e {
@@ -90,12 +94,7 @@ fn show(file: cli.File) -> u8 {
   }
 
   print_rows(report.comments(parts.comment_lines))
-  if parts.comment_lines.is_empty() {
-    for count in layout.counts_with_marker(contents) {
-      tell(file, report.uncounted_comments(count))
-    }
-  }
-
+  for count in layout.hidden_counts(contents) { tell(file, report.uncounted_comments(count)) }
   0
 }
 
@@ -154,6 +153,11 @@ fn set(file: cli.File, wanted: SetOptions) -> u8 {
           found,
           "not changed: {report.damage(found)}, so the artwork's end is unknown",
         )
+        exit_damaged
+      }
+      HiddenComments(hidden) => {
+        tell(file, "not changed: the comment count is 0, but there seem to be comments")
+        for line in report.hidden_comment_repairs(hidden.counts) { tell(file, line) }
         exit_damaged
       }
       CommentError(problem) => refuse(exit_bad_command, file, report.comment_error(problem))

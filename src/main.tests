@@ -627,8 +627,68 @@ test "whatever the size, a comment can be added, if need be after the repair tha
 test "a comment edit doesn't bury comments behind a count of 0" with scenarios {
   option = each("--add-comment Hi", "--clear-comments", "--replace-comment 1 Hi")
   with_file(lair(count: 0), () => {
-    expect run_command("set a.ans {option}").exit_code == 1
+    expect run_command("set a.ans --title Wyrm {option}") == CommandResult {
+      exit_code: 1,
+      stderr: """
+        sauce: a.ans: not changed: the comment count is 0, but there seem to be comments
+        sauce: a.ans: `sauce repair FILE --comment-count 1` reads 1 line after a COMNT as comments
+        sauce: a.ans: `sauce repair FILE --comment-count 0 --fix-size` keeps everything before the record as artwork
+
+        """,
+    }
+
     expect saved() == lair(count: 0)
+  })
+}
+
+test "hidden comments can be kept as artwork" with scenarios {
+  with_file(lair(count: 0), () => {
+    expect run_command("repair a.ans --comment-count 0 --fix-size") == CommandResult {}
+    expect run_command("show a.ans") == CommandResult { stdout: shown_credits }
+    expect run_command("set a.ans --add-comment Hi") == CommandResult {}
+
+    (body, record) = (lair()[..87], lair(file_size: 87)[87..])
+    expect saved() == concat([body, comment_block(["Hi"]), record])
+  })
+}
+
+test "each repair that's advised for hidden comments lets them be edited" with scenarios {
+  comments = ["First", "COMNT".pad_start(64), "Third"]
+  (choice, kept_size) = each((0, 15 + 2 * 64), (1, 15), (2, 15 + 5 + 3 * 64))
+  contents = Sample { file_size: u32(each(14, 0, 5000)) }.file(comments)
+  with_file(contents, () => {
+    advised = advised_commands(run_command("set a.ans --clear-comments").stderr)
+    expect advised.size == 3
+    expect run_command(advised[choice]) == CommandResult {}
+    expect run_command("set a.ans --add-comment New") == CommandResult {}
+    expect saved().starts_with(contents[..kept_size])
+    expect run_command("show a.ans").stdout.ends_with("comment {[2, 4, 1][choice]}    New\n")
+  })
+}
+
+test "the credits can be set beside hidden comments" with scenarios {
+  with_file(Sample {}.file(["First"]), () => {
+    expect run_command("set a.ans --title Wyrm") == CommandResult {}
+    expect saved() == Sample { title: "Wyrm" }.file(["First"])
+  })
+}
+
+test "a comment edit is refused over a count of 0 just when show has a note" with scenarios {
+  file_size = u32(each(0, 14, 15, 30, 83, 84, 5000))
+  line = each("First", "\u{1a}".pad_start(64))
+  with_file(Sample { file_size }.file([line]), () => {
+    has_note = run_command("show a.ans").stderr.contains("note:")
+    expect run_command("set a.ans --clear-comments").exit_code == if has_note { 1 } else { 0 }
+  })
+}
+
+test "artwork that ends like a comment block can be given its first comment" with scenarios {
+  artwork = "{each("", art)}COMNT{"#".repeat(each(63, 64))}"
+  with_file(artwork, () => {
+    expect run_command("set a.ans --add-comment One") == CommandResult {}
+    expect run_command("set a.ans --clear-comments") == CommandResult {}
+    expect run_command("set a.ans --add-comment Two") == CommandResult {}
+    expect saved().starts_with("{artwork}\u{1a}{comment_block(["Two"])}SAUCE00")
   })
 }
 

@@ -83,12 +83,20 @@ pub fn comment_error(problem: CommentError) -> Text {
 
 // Lists the ways to repair a file, given the counts that would reach a marker.
 pub fn repairs(counts: [u8]) -> List<Text> {
-  var lines = counts.map(count => {
-    "`sauce repair FILE --comment-count {count}` reads {Int(count).with_noun("line", "lines")} after a COMNT as comments"
-  })
-
+  var lines = counts.map(count_repair)
   lines.push("`sauce repair FILE --comment-count 0` treats everything before the record as artwork")
   lines
+}
+
+// Lists the ways to settle whether a count of 0 hides comments. A plain repair to 0 wouldn't.
+pub fn hidden_comment_repairs(counts: [u8]) -> List<Text> {
+  var lines = counts.map(count_repair)
+  lines.push("{fix_size_command(0)} keeps everything before the record as artwork")
+  lines
+}
+
+fn count_repair(count: u8) -> Text {
+  "`sauce repair FILE --comment-count {count}` reads {Int(count).with_noun("line", "lines")} after a COMNT as comments"
 }
 
 pub fn uncounted_comments(count: u8) -> Text {

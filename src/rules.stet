@@ -117,9 +117,13 @@ pub spec fn is_bad_with_own_size(file: [u8], lines: Int) -> Bool {
 
 pub spec fn is_damaged(file: [u8]) -> Bool { is_bad_count(file, count(file)) }
 
+pub spec fn fits_some_count(file: [u8]) -> Bool {
+  any lines in 1..=255 { not is_bad_count(file, lines) }
+}
+
 // The count is 0, but another would fit.
 pub spec fn hides_comments(file: [u8]) -> Bool {
-  has_record(file) and count(file) == 0 and any lines in 1..=255 { not is_bad_count(file, lines) }
+  has_record(file) and count(file) == 0 and fits_some_count(file)
 }
 
 // How many of the file's first bytes may be artwork. With a damaged count, that's all but the
