@@ -83,7 +83,7 @@ Where the proofs stop:
 - The two promises about a run of edits and repairs leave out `--fix-size`. After it, they hold for the artwork that you named.
 - If a corrupt count lands on the letters COMNT in the artwork, and the file size is wrong too, the end-of-file mark is the only clue. If it's missing, or the size agrees with the corrupt count, a comment edit takes the rest of the artwork for comments. A good file can have the very same bytes.
 - If a count of 0 hides comments and the size counts them too, the file has the same bytes as a good one. There's no note, and they're artwork until you repair the count with `--fix-size`.
-- They start at the parsed command line, and end at the standard library's `io.update`. They cover calls that return, and so not running out of memory.
+- The proofs start at the parsed command line, and end at the standard library's `io.update`. They cover calls that return, and so not running out of memory.
 - They take the code page's table as given. It's tested against the published one, for every character.
 
-Only tested: parsing the command line, refusing a `set` that asks for nothing, which dates exist, all that's printed, the counts that `show` suggests, the program's final exit code, and that a save happens completely or not at all. Saving is tested with simulated kills, power cuts, disk failures and two commands at once. On a disk with no journal, such as FAT or exFAT, a power cut during a save can lose the file.
+Only tested: parsing the command line, refusing a `set` that asks for nothing, which dates exist, all that's printed, the counts and repairs that messages suggest, the program's final exit code, and that a save happens completely or not at all. Saving is tested with simulated kills, power cuts, disk failures and two commands at once. On a disk with no journal, such as FAT or exFAT, a power cut during a save can lose the file.

@@ -94,6 +94,34 @@ pub data NoRecord {}
 pub data NotPadded {}
 
 pub fn repair(file: [u8], wanted: Repair) -> List<u8> {
+  claim succeeds == match wanted {
+    :count(count) => rules.has_record(file) and not rules.is_bad_count(file, count)
+    :count_and_size(count) => rules.has_record(file) and not rules.is_bad_with_own_size(file, count)
+    :trim_padding => rules.is_padded(file)
+  }
+
+  claim if succeeds and wanted != :trim_padding { rules.keeps_artwork(file, result) }
+  claim if succeeds and wanted is :count(count) {
+    result == file[..file.size - 24] + [count] + file[file.size - 23..]
+      and not rules.is_damaged(result)
+  }
+
+  claim if succeeds and wanted is :count_and_size(count) {
+    size = rules.size_before(file, count)
+    rules.count(result) == count
+      and rules.stated_size(result) == (if size <= 0xffff_ffff { size } else { 0 })
+      and not rules.is_damaged(result)
+      and result.size == file.size
+      and every at in 0..file.size {
+        offset = at - (file.size - 128)
+        90 <= offset < 94 or offset == 104 or result[at] == file[at]
+      }
+  }
+
+  claim if succeeds and wanted == :trim_padding {
+    file.starts_with(result) and rules.is_last_padding_start(file, result.size)
+  }
+
   match wanted {
     :count(count) => repair_count(file, count)
     :count_and_size(count) => repair_count_and_size(file, count)
@@ -104,15 +132,6 @@ pub fn repair(file: [u8], wanted: Repair) -> List<u8> {
 // Stores a comment count that the user chose, if it fits the file. Only that byte changes, so a
 // repair can be corrected by another.
 fn repair_count(file: [u8], count: u8) -> List<u8> {
-  claim succeeds == (rules.has_record(file) and not rules.is_bad_count(file, count))
-  claim if succeeds {
-    rules.keeps_artwork(file, result) and not rules.is_damaged(result)
-  }
-
-  claim if succeeds {
-    result == file[..file.size - 24] + [count] + file[file.size - 23..]
-  }
-
   if layout.find_record(file) is none { fail NoRecord {} }
   if layout.check_count(file, count) is some(damage) { fail damage }
 
@@ -123,21 +142,6 @@ fn repair_count(file: [u8], count: u8) -> List<u8> {
 
 // Takes the user's word on where the artwork ends, whatever the old size says.
 fn repair_count_and_size(file: [u8], count: u8) -> List<u8> {
-  claim succeeds == (rules.has_record(file) and not rules.is_bad_with_own_size(file, count))
-  claim if succeeds {
-    size = rules.size_before(file, count)
-    rules.count(result) == count
-      and rules.stated_size(result) == (if size <= 0xffff_ffff { size } else { 0 })
-      and not rules.is_damaged(result)
-  }
-
-  claim if succeeds {
-    result.size == file.size and every at in 0..file.size {
-      offset = at - (file.size - 128)
-      90 <= offset < 94 or offset == 104 or result[at] == file[at]
-    }
-  }
-
   if layout.find_record(file) is none { fail NoRecord {} }
   size = layout.size_for_count(file, count)
 
@@ -150,11 +154,6 @@ fn repair_count_and_size(file: [u8], count: u8) -> List<u8> {
 }
 
 fn trim_padding(file: [u8]) -> List<u8> {
-  claim succeeds == rules.is_padded(file)
-  claim if succeeds {
-    file.starts_with(result) and rules.is_last_padding_start(file, result.size)
-  }
-
   start = layout.find_padding(file) else fail NotPadded {}
   copy file[..start]
 }
