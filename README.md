@@ -44,6 +44,8 @@ If the count is 0 but another count would fit, `show` prints a note, and comment
 
     sauce repair dragon.ans --comment-count 0 --fix-size
 
+From 4 GiB up, that can't keep them as artwork, since the size is stored as 0. Comment edits then stay refused until you repair to the count that fits.
+
 ## A padded record
 A transfer such as XMODEM can leave padding after the record. A file is padded if its last 128 bytes don't start with SAUCE, but it ends with a SAUCE00 record and then 1 to 1,024 bytes that are each 0x1A, zero, CR or LF. If the record fits in several places, it's the last. `show` prints a padded file's credits without its comments, and `set` and count repairs are refused until you remove the padding:
 
