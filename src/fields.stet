@@ -17,6 +17,11 @@ pub fn read_date(field: [u8]) -> Date? {
   Date.parse(concat([field[..4], "-", field[4..6], "-", field[6..]]))
 }
 
+// A valid date reads as YYYY-MM-DD, and any other as it's stored.
+pub fn read_credit(field: Field, stored: [u8]) -> Text {
+  if field == :date and read_date(stored) is some(date) { "{date}" } else { read_text(stored) }
+}
+
 // Why text can't be stored.
 pub type Misfit = too_long(size: Int, width: Int) | no_such_character(Char) | not_a_date
 

@@ -5,15 +5,18 @@ import printf
 import system
 import ./edits { Changes, CommentError, HiddenComments, NoRecord, NotPadded }
 import ./layout { Damage, Padded, UnknownVersion }
+import ./listing { Listing }
 import ./options { BadOption, RepairOptions, SetOptions }
 import ./report
 import ./rules
+import ./sheet
 
 // Shows and corrects the SAUCE credits of text art, and never changes the artwork.
 type Command =
   | show(files: Files)  // print each file's credits and comments
   | set(file: cli.File, SetOptions)  // change a file's credits, and add a record if it has none
   | repair(file: cli.File, RepairOptions)  // correct a comment count or size, or remove padding
+  | export(files: Files)  // print the files' credits and comments as CSV, for a spreadsheet
 
 type Files = List<cli.File> where it.size > 0
 
@@ -201,11 +204,34 @@ fn repair(file: cli.File, wanted: RepairOptions) -> u8 {
   0
 }
 
+fn export_file(file: cli.File) -> u8 {
+  claim never uses files except [files.read]
+  claim every io.read(path, _) returned bytes {
+    is_bad = rules.is_damaged(bytes) or rules.has_other_version(bytes) or rules.is_padded(bytes)
+    path == file.path() and result == if is_bad { 1 } else { 0 }
+  }
+
+  name = system.raw_name_bytes(file.text()).into_text()
+    else return complain(exit_file_error, file, "the name isn't UTF-8, so a sheet can't hold it")
+  listed = Listing.of(io.read(file.path()) catch e { return report_file_error(e) })
+  Console.print(sheet.row(name, listed))
+  if listed.status.is_bad { exit_damaged } else { 0 }
+}
+
+// Carries on past a bad file, and returns the highest exit code.
+fn export_all(files: [cli.File]) -> u8 {
+  Console.print(sheet.header())
+  var exit_code: u8 = 0
+  for file in files { exit_code = max(exit_code, export_file(file)) }
+  exit_code
+}
+
 fn main() -> u8 {
   command = cli.read<Command>("sauce", reject_repeats: true) catch e { return cli.report(e) }
   match command {
     :show(files) => show_all(files)
     :set(file, wanted) => set(file, wanted)
     :repair(file, wanted) => repair(file, wanted)
+    :export(files) => export_all(files)
   }
 }

@@ -22,9 +22,9 @@ fn row(label: Str, text: Str) -> Text { "{label.pad_end(13)}{text}".trim_end() }
 
 fn field_text(field: Field, record: [u8]) -> Text {
   stored = field.bytes_in(record)
-  text = fields.read_text(stored)
-  if field != :date or text.is_empty() { return text }
-  if fields.read_date(stored) is some(date) { "{date}" } else { "{text} (not a valid date)" }
+  text = fields.read_credit(field, stored)
+  is_bad_date = field == :date and not text.is_empty() and fields.read_date(stored) is none
+  if is_bad_date { "{text} (not a valid date)" } else { text }
 }
 
 pub fn unknown_version(problem: UnknownVersion) -> Text {

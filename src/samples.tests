@@ -46,5 +46,19 @@ pub fn lair(file_size: u32 = 17, count: u8 = 1) -> List<u8> {
   ])
 }
 
+// A file of each status, with texts that are awkward for a spreadsheet or for `set`.
+pub fn pack() -> List<(Text, List<u8>)> {
+  odd = Sample { title: "I \u{3} ANSI\u{0}junk", author: "007", date: "96-02-29", count: 1 }
+  [
+    ("a.ans", Sample { count: 2 }.file(["-= greets =-", "I \u{3} you, \"all\""])),
+    ("odd.ans", odd.file([""])),
+    ("plain.txt", concat(["Just text\r\n"])),
+    ("bad.ans", Sample { count: 9 }.file(["Lost"])),
+    ("zero.ans", Sample {}.file(["Hidden"])),
+    ("pad.ans", concat([Sample { title: "'Tis" }.file(), [0x1a; 40]])),
+    ("new.ans", Sample { version: "01" }.file()),
+  ]
+}
+
 expect art.size == 14
 expect Sample {}.record().size == 128
