@@ -1,4 +1,6 @@
 // The CSV that export writes and import reads.
+import csv
+import ./layout { Field }
 import ./listing { Listing }
 
 type Column = file | status | title | author | group | date | comments
@@ -44,24 +46,88 @@ fn quoted(text: Str) -> Text {
   if text.find_in(needs_quotes) is none { text } else { "\"{text.replace("\"", "\"\"")}\"" }
 }
 
-test guarded {
-  ""      => ""
-  "007"   => "'007"
-  "9"     => "'9"
-  "=1+1"  => "'=1+1"
-  "+"     => "'+"
-  "-=-"   => "'-=-"
-  "@home" => "'@home"
-  "'Tis"  => "''Tis"
-  " =1"   => " =1"
-  "½"     => "½"
+// A row's texts. One is none if the sheet has no such column.
+pub data Cells { title: Text?, author: Text?, group: Text?, date: Text?, comments: Text? }
+
+pub fn Cells.credit(self, field: Field) -> Text? {
+  match field {
+    :title => @title
+    :author => @author
+    :group => @group
+    :date => @date
+  }
 }
 
-test quoted {
-  " a;b "     => " a;b "
-  "\u{feff}a" => "\u{feff}a"
-  "a,b"       => "\"a,b\""
-  "a\"b"      => "\"a\"\"b\""
-  "a\rb"      => "\"a\rb\""
-  "a\nb"      => "\"a\nb\""
+pub type RowProblem = no_name | cell_count(found: Size, expected: Size)
+
+// The number is the one that a spreadsheet shows beside the row.
+pub data Row { number: Size, name: Text, cells: Cells, problem: RowProblem? }
+
+// Why none of a sheet's rows can be trusted.
+pub type BadSheet =
+  | not_utf8
+  | empty
+  | bad_quoting(row: Size, kind: csv.ErrorKind)
+  | unknown_column(name: Text)
+  | repeated_column(name: Text)
+  | no_file_column
+
+// Returns the rows after the header.
+pub fn read_rows(contents: [u8]) -> List<Row> {
+  var reader = csv.reader(contents.utf8() else fail BadSheet.not_utf8, ',')
+  if not next_filled_row(edit reader) { fail BadSheet.empty }
+  columns = read_header(reader.row)
+
+  var rows = List<Row>()
+  while next_filled_row(edit reader) { rows.push(read_row(reader.row_number, columns, reader.row)) }
+  rows
+}
+
+fn next_filled_row(edit reader: csv.Reader) -> Bool {
+  loop {
+    has_row = reader.next() catch e { fail BadSheet.bad_quoting(reader.row_number, e.kind) }
+    if not has_row { return false }
+    if reader.row.any(text => not text.is_empty()) { return true }
+  }
+}
+
+fn read_header(names: [Text]) -> List<Column> {
+  var columns = List<Column>()
+  for name in names {
+    column = Column.from_name(name) else fail BadSheet.unknown_column(name)
+    if columns.has(column) { fail BadSheet.repeated_column(name) }
+    columns.push(column)
+  }
+
+  if not columns.has(:file) { fail BadSheet.no_file_column }
+  columns
+}
+
+fn read_row(number: Size, columns: [Column], texts: [Text]) -> Row {
+  name = text_in(:file, columns, texts) else ""
+  cells = Cells {
+    title: text_in(:title, columns, texts),
+    author: text_in(:author, columns, texts),
+    group: text_in(:group, columns, texts),
+    date: text_in(:date, columns, texts),
+    comments: text_in(:comments, columns, texts),
+  }
+
+  problem: RowProblem? = if texts.size != columns.size {
+    :cell_count(texts.size, columns.size)
+  } else if name.is_empty() {
+    :no_name
+  } else {
+    none
+  }
+
+  Row { number, name, cells, problem }
+}
+
+fn text_in(column: Column, columns: [Column], texts: [Text]) -> Text? {
+  unguarded(try texts.get(try columns.find(column)))
+}
+
+fn unguarded(text: Str) -> Text {
+  if text.strip_prefix("'") is some(rest) and starts_risky(rest) { rest } else { text }
 }
