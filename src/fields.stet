@@ -80,6 +80,10 @@ pub fn write_date(text: Str) -> List<u8> {
   concat([typed[..4], typed[5..7], typed[8..]])
 }
 
+pub fn write_credit(field: Field, text: Str) -> List<u8> {
+  if field == :date { write_date(text) } else { write_text(text, field.width) }
+}
+
 expect write_text("é░", 3) == [0x82, 0xb0, ' ']
 expect write_text("ééé", 3) == [0x82, 0x82, 0x82]
 expect write_text("abcd", 3) fails :too_long(4, 3)

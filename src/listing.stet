@@ -1,4 +1,5 @@
 // What a file's metadata reads as. A sheet has one of these for each file.
+import ./edits { Line }
 import ./fields
 import ./layout { Field, Padded, UnknownVersion }
 import ./rules
@@ -13,7 +14,7 @@ pub table Status  | label: Str        | is_bad: Bool {
 }
 
 // This has only the record and the comment lines that `show` would print.
-pub data Listing { status: Status, record: List<u8>? = none, lines: List<List<u8>> = [] }
+pub data Listing { status: Status, record: List<u8>? = none, lines: List<Line> = [] }
 
 pub fn Listing.of(file: [u8]) -> Listing {
   claim result.status == status_by_rules(file)
@@ -42,6 +43,8 @@ pub fn Listing.credit(self, field: Field) -> Text {
 }
 
 pub fn Listing.comments(self) -> List<Text> { @lines.map(line => fields.read_text(line)) }
+
+pub fn Listing.comments_cell(self) -> Text { @comments().join("\n") }
 
 spec fn status_by_rules(file: [u8]) -> Status {
   if rules.has_other_version(file) { return :unknown_version }

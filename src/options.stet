@@ -88,9 +88,7 @@ fn comment_line(option_name: Str, text: Str) -> Line {
 }
 
 fn credit(field: Field, text: Str) -> Credit {
-  bytes = {
-    if field == :date { fields.write_date(text) } else { fields.write_text(text, field.width) }
-  } catch misfit {
+  bytes = fields.write_credit(field, text) catch misfit {
     fail BadOption { name: "--{field.name}", misfit }
   }
 

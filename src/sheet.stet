@@ -29,7 +29,7 @@ fn cell(column: Column, name: Str, listed: Listing) -> Text {
     :author => listed.credit(:author)
     :group => listed.credit(:group)
     :date => listed.credit(:date)
-    :comments => listed.comments().join("\n")
+    :comments => listed.comments_cell()
   }
 }
 
@@ -47,7 +47,13 @@ fn quoted(text: Str) -> Text {
 }
 
 // A row's texts. One is none if the sheet has no such column.
-pub data Cells { title: Text?, author: Text?, group: Text?, date: Text?, comments: Text? }
+pub data Cells {
+  title: Text? = none,
+  author: Text? = none,
+  group: Text? = none,
+  date: Text? = none,
+  comments: Text? = none,
+}
 
 pub fn Cells.credit(self, field: Field) -> Text? {
   match field {

@@ -35,7 +35,7 @@ test "columns come in any order, and only the file's is needed" {
   mark = each("", "\u{feff}")
   line_end = each("\n", "\r\n")
   text = "{mark}\"date\",status,file{line_end}'1996,=x,\"a \"\"1\"\", b \"{each("", line_end)}"
-  cells = Cells { title: none, author: none, group: none, date: "1996", comments: none }
+  cells = Cells { date: "1996" }
   expect read_rows(text) == [Row { number: 2, name: "a \"1\", b ", cells, problem: none }]
 }
 

@@ -1,0 +1,99 @@
+// What a sheet's row asks of its file, and what that changes.
+import ./edits { Changes, CommentChanges, Credit, Line }
+import ./fields { Misfit }
+import ./layout { Field }
+import ./listing { Listing }
+import ./sheet { Cells }
+
+// Comments are numbered from 1.
+pub type Place = credit(Field) | comment(number: Int)
+
+pub data BadCell { place: Place, misfit: Misfit }
+
+// A text is none if there's no such comment.
+pub data Difference { place: Place, before: Text?, after: Text? }
+
+pub data Revision { contents: List<u8>, differences: List<Difference> }
+
+// Works out the file's new contents, or returns none if the cells ask for nothing.
+pub fn revise(file: [u8], cells: Cells) -> Revision? {
+  listed = Listing.of(file)
+  changes = asked_changes(listed, cells)
+  if changes == Changes {} { return none }
+
+  contents = edits.apply(file, changes)
+  Revision { differences: differences(listed, Listing.of(contents)), contents }
+}
+
+fn asked_changes(listed: Listing, cells: Cells) -> Changes {
+  var credits = List<Credit>()
+  for field in Field.all {
+    cell = cells.credit(field) else continue
+    if asked_credit(field, listed.credit(field), cell) is some(credit) { credits.push(credit) }
+  }
+
+  cell = cells.comments else return Changes { credits }
+  Changes { credits, comments: asked_comments(listed, cell) }
+}
+
+fn asked_credit(field: Field, shown: Str, cell: Str) -> Credit? {
+  text = trimmed(cell)
+  if text == trimmed(shown) { return none }
+
+  bytes = fields.write_credit(field, text) catch misfit {
+    fail BadCell { place: :credit(field), misfit }
+  }
+
+  // The same date in its other form asks for nothing.
+  if fields.read_credit(field, bytes) == shown { none } else { Credit { field, bytes } }
+}
+
+fn asked_comments(listed: Listing, cell: Str) -> CommentChanges {
+  // Cells are compared, and not lines, since one empty line is exported just as none are.
+  texts = comment_texts(cell)
+  if texts == comment_texts(listed.comments_cell()) { return CommentChanges {} }
+
+  old_texts = listed.comments()
+  var additions = List<Line>()
+  for index, text in texts {
+    source = if old_texts.get(index) == text { index } else { old_texts.find(text) }
+    additions.push(if source is some(at) { listed.lines[at] } else { new_line(index + 1, text) })
+  }
+
+  CommentChanges { clear: true, additions }
+}
+
+fn new_line(number: Int, text: Str) -> Line {
+  fields.write_text(text, layout.line_size) catch misfit {
+    fail BadCell { place: :comment(number), misfit }
+  }
+}
+
+fn comment_texts(cell: Str) -> List<Text> {
+  if trimmed(cell).is_empty() { return [] }
+  cell.replace("\r\n", "\n").split('\n').map(line => Text(trimmed(line)))
+}
+
+fn trimmed(text: Str) -> Str { text.trim_end_chars(" ") }
+
+fn differences(before: Listing, after: Listing) -> List<Difference> {
+  var found = List<Difference>()
+  for field in Field.all {
+    found.push(Difference {
+      place: :credit(field),
+      before: before.credit(field),
+      after: after.credit(field),
+    })
+  }
+
+  (old_texts, new_texts) = (before.comments(), after.comments())
+  for index in 0..max(old_texts.size, new_texts.size) {
+    found.push(Difference {
+      place: :comment(index + 1),
+      before: old_texts.get(index),
+      after: new_texts.get(index),
+    })
+  }
+
+  found.filter(each => each.before != each.after)
+}
