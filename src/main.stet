@@ -40,20 +40,20 @@ const exit_damaged: u8 = 1
 const exit_bad_command: u8 = 2  // cli.report returns this too.
 const exit_file_error: u8 = 3
 
-// Prints a message about a file on standard error.
-fn tell(file: cli.File, message: Str) {
-  Log.line("sauce: {system.unquoted_line("{file.text()}: {message}")}")
+// Prints a message on standard error. The subject names the file that it's about.
+fn tell(subject: Str, message: Str) {
+  Log.line("sauce: {system.unquoted_line("{subject}: {message}")}")
 }
 
-fn complain(exit_code: u8, file: cli.File, message: Str) -> u8 {
-  tell(file, message)
+fn complain(exit_code: u8, subject: Str, message: Str) -> u8 {
+  tell(subject, message)
   exit_code
 }
 
 // Follows a message about damage with the way to overrule it, if there is one.
-fn tell_damage(file: cli.File, damage: Damage, message: Str) {
-  tell(file, message)
-  if report.overruling(damage) is some(advice) { tell(file, advice) }
+fn tell_damage(subject: Str, damage: Damage, message: Str) {
+  tell(subject, message)
+  if report.overruling(damage) is some(advice) { tell(subject, advice) }
 }
 
 fn report_file_error(error: io.Error) -> u8 {
@@ -74,11 +74,12 @@ fn show(file: cli.File) -> u8 {
   contents = io.read(file.path()) catch e { return report_file_error(e) }
   found = layout.find_record(contents) catch e {
     return match e {
-      UnknownVersion(problem) => complain(exit_damaged, file, report.unknown_version(problem))
+      UnknownVersion(problem) =>
+        complain(exit_damaged, file.text(), report.unknown_version(problem))
       Padded(padded) => {
         print_name(file)
         print_rows(report.credits(padded.record))
-        complain(exit_damaged, file, report.padded(padded))
+        complain(exit_damaged, file.text(), report.padded(padded))
       }
     }
   }
@@ -91,13 +92,16 @@ fn show(file: cli.File) -> u8 {
 
   print_rows(report.credits(record))
   parts = layout.split(contents) catch Damage(damage) {
-    tell_damage(file, damage, "damaged: {report.damage(damage)}")
-    for line in report.repairs(layout.counts_with_marker(contents)) { tell(file, line) }
+    tell_damage(file.text(), damage, "damaged: {report.damage(damage)}")
+    for line in report.repairs(layout.counts_with_marker(contents)) { tell(file.text(), line) }
     return exit_damaged
   }
 
   print_rows(report.comments(parts.comment_lines))
-  for count in layout.hidden_counts(contents) { tell(file, report.uncounted_comments(count)) }
+  for count in layout.hidden_counts(contents) {
+    tell(file.text(), report.uncounted_comments(count))
+  }
+
   0
 }
 
@@ -114,8 +118,38 @@ fn show_all(files: [cli.File]) -> u8 {
   exit_code
 }
 
-fn refuse(exit_code: u8, file: cli.File, reason: Str) -> u8 {
-  complain(exit_code, file, "not changed: {reason}")
+fn refuse(exit_code: u8, subject: Str, reason: Str) -> u8 {
+  complain(exit_code, subject, "not changed: {reason}")
+}
+
+// Runs an edit, says why if it's refused, and returns the exit code.
+fn attempt_edit(
+  subject: Str,
+  work: fn() fails io.Error | UnknownVersion | Padded | Damage | HiddenComments | CommentError,
+) -> u8 fails io.Error {
+  work() catch e {
+    return match e {
+      io.Error(error) => fail error
+      UnknownVersion(problem) => refuse(exit_damaged, subject, report.unknown_version(problem))
+      Padded(padded) => refuse(exit_damaged, subject, report.padded(padded))
+      Damage(found) => {
+        tell_damage(
+          subject,
+          found,
+          "not changed: {report.damage(found)}, so the artwork's end is unknown",
+        )
+        exit_damaged
+      }
+      HiddenComments(hidden) => {
+        tell(subject, "not changed: the comment count is 0, but there seem to be comments")
+        for line in report.hidden_comment_repairs(hidden.counts) { tell(subject, line) }
+        exit_damaged
+      }
+      CommentError(problem) => refuse(exit_bad_command, subject, report.comment_error(problem))
+    }
+  }
+
+  0
 }
 
 fn set(file: cli.File, wanted: SetOptions) -> u8 {
@@ -125,15 +159,15 @@ fn set(file: cli.File, wanted: SetOptions) -> u8 {
   claim (result == 0) == (io.update returned _)
 
   changes = wanted.changes() catch BadOption(e) {
-    return refuse(exit_bad_command, file, "{e.name} {report.misfit(e.misfit)}")
+    return refuse(exit_bad_command, file.text(), "{e.name} {report.misfit(e.misfit)}")
   }
 
   if changes == Changes {} {
-    return refuse(exit_bad_command, file, "no change was asked for")
+    return refuse(exit_bad_command, file.text(), "no change was asked for")
   }
 
   var damage: Damage? = none
-  io.update(file.path(), contents => {
+  exit_code = attempt_edit(file.text(), () => io.update(file.path(), contents => {
     claim if succeeds {
       contents is some(before) and result == edits.apply(before, changes)
     }
@@ -145,33 +179,15 @@ fn set(file: cli.File, wanted: SetOptions) -> u8 {
     edited = edits.apply(contents else fail io.error(file.path(), :missing), changes)
     damage = layout.check_count(edited, layout.comment_count(edited))
     edited
-  }) catch e {
-    return match e {
-      io.Error(error) => report_file_error(error)
-      UnknownVersion(problem) => refuse(exit_damaged, file, report.unknown_version(problem))
-      Padded(padded) => refuse(exit_damaged, file, report.padded(padded))
-      Damage(found) => {
-        tell_damage(
-          file,
-          found,
-          "not changed: {report.damage(found)}, so the artwork's end is unknown",
-        )
-        exit_damaged
-      }
-      HiddenComments(hidden) => {
-        tell(file, "not changed: the comment count is 0, but there seem to be comments")
-        for line in report.hidden_comment_repairs(hidden.counts) { tell(file, line) }
-        exit_damaged
-      }
-      CommentError(problem) => refuse(exit_bad_command, file, report.comment_error(problem))
-    }
+  })) catch e {
+    return report_file_error(e)
   }
 
-  if damage is some(found) {
-    tell_damage(file, found, "saved, but still damaged: {report.damage(found)}")
+  if exit_code == 0 and damage is some(found) {
+    tell_damage(file.text(), found, "saved, but still damaged: {report.damage(found)}")
   }
 
-  0
+  exit_code
 }
 
 fn repair(file: cli.File, wanted: RepairOptions) -> u8 {
@@ -188,16 +204,17 @@ fn repair(file: cli.File, wanted: RepairOptions) -> u8 {
   }) catch e {
     return match e {
       io.Error(error) => report_file_error(error)
-      UnknownVersion(problem) => refuse(exit_damaged, file, report.unknown_version(problem))
-      Padded(padded) => refuse(exit_damaged, file, report.padded(padded))
+      UnknownVersion(problem) => refuse(exit_damaged, file.text(), report.unknown_version(problem))
+      Padded(padded) => refuse(exit_damaged, file.text(), report.padded(padded))
       Damage(found) if wanted.fix_size =>
-        refuse(exit_bad_command, file, "even with --fix-size, {report.damage(found)}")
+        refuse(exit_bad_command, file.text(), "even with --fix-size, {report.damage(found)}")
       Damage(found) => {
-        tell_damage(file, found, "not changed: {report.damage(found)}")
+        tell_damage(file.text(), found, "not changed: {report.damage(found)}")
         exit_bad_command
       }
-      NoRecord(_) => refuse(exit_bad_command, file, "there's no SAUCE record to repair")
-      NotPadded(_) => refuse(exit_bad_command, file, "there's no padded SAUCE record to trim")
+      NoRecord(_) => refuse(exit_bad_command, file.text(), "there's no SAUCE record to repair")
+      NotPadded(_) =>
+        refuse(exit_bad_command, file.text(), "there's no padded SAUCE record to trim")
     }
   }
 
@@ -211,8 +228,11 @@ fn export_file(file: cli.File) -> u8 {
     path == file.path() and result == if is_bad { 1 } else { 0 }
   }
 
-  name = system.raw_name_bytes(file.text()).into_text()
-    else return complain(exit_file_error, file, "the name isn't UTF-8, so a sheet can't hold it")
+  name = system.raw_name_bytes(file.text()).into_text() else return complain(
+    exit_file_error,
+    file.text(),
+    "the name isn't UTF-8, so a sheet can't hold it",
+  )
   listed = Listing.of(io.read(file.path()) catch e { return report_file_error(e) })
   Console.print(sheet.row(name, listed))
   if listed.status.is_bad { exit_damaged } else { 0 }
