@@ -6,10 +6,11 @@ import system
 import ./edits { Changes, CommentError, HiddenComments, NoRecord, NotPadded }
 import ./layout { Damage, Padded, UnknownVersion }
 import ./listing { Listing }
-import ./options { BadOption, RepairOptions, SetOptions }
+import ./options { BadOption, ImportOptions, RepairOptions, SetOptions }
 import ./report
+import ./revisions { BadCell, Summary }
 import ./rules
-import ./sheet
+import ./sheet { BadSheet, Row, RowProblem }
 
 // Shows and corrects the SAUCE credits of text art, and never changes the artwork.
 type Command =
@@ -17,6 +18,7 @@ type Command =
   | set(file: cli.File, SetOptions)  // change a file's credits, and add a record if it has none
   | repair(file: cli.File, RepairOptions)  // correct a comment count or size, or remove padding
   | export(files: Files)  // print the files' credits and comments as CSV, for a spreadsheet
+  | import(sheet: cli.File, ImportOptions)  // apply such a sheet, unless any of its rows is refused
 
 type Files = List<cli.File> where it.size > 0
 
@@ -25,7 +27,7 @@ Command is cli.Cli
 // Files are only written by io.update, which replaces one in a single step and takes turns with
 // other runs.
 claim never uses files except [files.read, io.update]
-claim never uses io.update except [set, repair]
+claim never uses io.update except [set, repair, save_row]
 
 // An edit gets the file and the options that were typed.
 claim before set(file, wanted) {
@@ -125,7 +127,7 @@ fn refuse(exit_code: u8, subject: Str, reason: Str) -> u8 {
 // Runs an edit, says why if it's refused, and returns the exit code.
 fn attempt_edit(
   subject: Str,
-  work: fn() fails io.Error | UnknownVersion | Padded | Damage | HiddenComments | CommentError,
+  work: fn() fails io.Error | UnknownVersion | Padded | Damage | HiddenComments | CommentError | BadCell | RowProblem,
 ) -> u8 fails io.Error {
   work() catch e {
     return match e {
@@ -146,6 +148,8 @@ fn attempt_edit(
         exit_damaged
       }
       CommentError(problem) => refuse(exit_bad_command, subject, report.comment_error(problem))
+      BadCell(cell) => refuse(exit_bad_command, subject, report.bad_cell(cell))
+      RowProblem(problem) => refuse(exit_bad_command, subject, report.row_problem(problem))
     }
   }
 
@@ -246,6 +250,98 @@ fn export_all(files: [cli.File]) -> u8 {
   exit_code
 }
 
+// A sheet may name any file that export could have been given.
+fn path_of(row: Row) -> Path { system.any_path(system.decode_file_name(row.name)) }
+
+// Runs a row's check or its save, says why if that fails, and returns the exit code.
+fn attempt_row(
+  row: Row,
+  work: fn() fails io.Error | UnknownVersion | Padded | Damage | HiddenComments | CommentError | BadCell | RowProblem,
+) -> u8 {
+  subject = report.row_subject(row)
+  attempt_edit(subject, work) catch e { report_file_error(io.Error { ..e, path: subject }) }
+}
+
+// This is the same for all of a file's names.
+data FileId { device: Int, inode: Int }
+
+// Works out what a row would change, and notes it as its file's row.
+fn check_row(row: Row, edit row_numbers: Map<FileId, Size>) -> Summary? {
+  if row.problem is some(problem) { fail problem }
+
+  path = path_of(row)
+  stat = io.stat(path) else fail io.error(path, :missing)
+
+  // Reading a pipe or a device might never end.
+  if stat.kind is not :file | :folder { fail io.error(path, :not_file) }
+  contents = io.read(path)
+
+  id = FileId { device: stat.device, inode: stat.inode }
+  if row_numbers.get(id) is some(earlier) { fail RowProblem.same_file(earlier) }
+  row_numbers[id] = row.number
+  revisions.revise(contents, row.cells)?.summary
+}
+
+// The file may have changed since the check, so this works the row out again.
+fn save_row(row: Row) -> Summary? {
+  path = path_of(row)
+  var summary: Summary? = none
+  io.update(path, contents => {
+    before = contents else fail io.error(path, :missing)
+    revision = revisions.revise(before, row.cells)
+    summary = revision?.summary
+    match take revision {
+      some(revised) => revised.contents
+      none => copy before
+    }
+  })
+
+  summary
+}
+
+fn import_rows(rows: [Row], is_dry_run: Bool) -> u8 {
+  var exit_code: u8 = 0, row_numbers = Map<FileId, Size>(), previews = List<Summary?>()
+  for row in rows {
+    code = attempt_row(row, () => previews.push(check_row(row, edit row_numbers)))
+    exit_code = max(exit_code, code)
+  }
+
+  if exit_code != 0 { return exit_code }
+
+  var changed_count = 0
+  for index, row in rows {
+    var summary = previews[index]
+    if summary is not none and not is_dry_run {
+      if attempt_row(row, () => summary = save_row(row)) != 0 { return exit_file_error }
+    }
+
+    print_summary(row, summary else continue)
+    changed_count += 1
+  }
+
+  Console.print("{changed_count} changed, {rows.size - changed_count} unchanged")
+  0
+}
+
+fn print_summary(row: Row, summary: Summary) {
+  name = printf.replace_control_chars(row.name)
+  for difference in summary.differences { Console.print("{name}: {report.difference(difference)}") }
+  if summary.damage is some(found) {
+    tell_damage(report.row_subject(row), found, "still damaged: {report.damage(found)}")
+  }
+}
+
+fn import_sheet(file: cli.File, wanted: ImportOptions) -> u8 {
+  rows = sheet.read_rows(io.read(file.path())) catch e {
+    return match e {
+      io.Error(error) => report_file_error(error)
+      BadSheet(problem) => complain(exit_bad_command, file.text(), report.bad_sheet(problem))
+    }
+  }
+
+  import_rows(rows, wanted.dry_run)
+}
+
 fn main() -> u8 {
   command = cli.read<Command>("sauce", reject_repeats: true) catch e { return cli.report(e) }
   match command {
@@ -253,5 +349,6 @@ fn main() -> u8 {
     :set(file, wanted) => set(file, wanted)
     :repair(file, wanted) => repair(file, wanted)
     :export(files) => export_all(files)
+    :import(file, wanted) => import_sheet(file, wanted)
   }
 }

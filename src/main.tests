@@ -912,3 +912,105 @@ test "export guards and quotes a name like any other cell" with scenarios {
       == CommandResult { stdout: "{sheet_header}\"'1,\r\n2.ans\",no record,,,,,\n" }
   })
 }
+
+fn run_import(text: [u8], flags: Str = "") -> CommandResult {
+  write_file("pack.csv", text)
+  run_command("import pack.csv {flags}")
+}
+
+fn changed_names() -> List<Text> {
+  pack().filter(((name, contents)) => read_file_bytes(name) != contents).map(((name, _)) => name)
+}
+
+test "importing an untouched export changes nothing" with scenarios {
+  with_pack(() => {
+    expect run_import(exported_pack.replace("\n", each("\n", "\r\n")))
+      == CommandResult { stdout: "0 changed, 7 unchanged\n" }
+    expect changed_names().is_empty()
+  })
+}
+
+const corrected_pack = """
+  title,file,date,comments
+  "Wyrm ░▒▓",a.ans,19960229,"I ␃ you, ""all""
+  '96 remix
+  -= greets =-"
+  I ␃ ANSI  ,odd.ans,'96-02-29,
+  ,,,
+  '1911,plain.txt,1994-01-01,
+  Dragon,bad.ans,,
+
+  """
+
+const corrections = CommandResult {
+  stdout: """
+    a.ans: title: "Dragon" -> "Wyrm ░▒▓"
+    a.ans: comment 1: "-= greets =-" -> "I ␃ you, "all""
+    a.ans: comment 2: "I ␃ you, "all"" -> "'96 remix"
+    a.ans: comment 3: none -> "-= greets =-"
+    plain.txt: title: "" -> "1911"
+    plain.txt: date: "" -> "1994-01-01"
+    bad.ans: date: "1996-02-29" -> ""
+    3 changed, 1 unchanged
+
+    """,
+  stderr: "sauce: row 6: bad.ans: still damaged: a comment count of 9 points outside the file\n",
+}
+
+test "import previews a corrected sheet, and then applies it" with scenarios {
+  text = corrected_pack.replace("\n", "\r\n")
+  with_pack(() => {
+    expect run_import(text, "--dry-run") == corrections
+    expect changed_names().is_empty()
+
+    expect run_import(text) == corrections
+    expect changed_names() == ["a.ans", "plain.txt", "bad.ans"]
+    expect run_command("show a.ans plain.txt") == CommandResult {
+      stdout: """
+        a.ans
+          title        Wyrm ░▒▓
+          author       Ann
+          group        ACiD
+          date         1996-02-29
+          comment 1    I ␃ you, "all"
+          comment 2    '96 remix
+          comment 3    -= greets =-
+        plain.txt
+          title        1911
+          author
+          group
+          date         1994-01-01
+
+        """,
+    }
+
+    expect run_import(text) == CommandResult { stdout: "0 changed, 4 unchanged\n" }
+  })
+}
+
+// The import and its preview have to fail in just this way, and leave the pack as it was.
+fn expect_import_refused(text: [u8], exit_code: Int, messages: [Str]) {
+  stderr = messages.map(message => "sauce: {message}\n").join("")
+  for flags in ["--dry-run", ""] {
+    expect run_import(text, flags) == CommandResult { exit_code, stderr }
+    expect changed_names().is_empty()
+  }
+}
+
+test "if any row is refused, each is reported and no file changes" with scenarios {
+  text = "file,author,comments\na.ans,Bob,\nodd.ans,{"x".repeat(21)},\nbad.ans,Ann,Found\n"
+  with_pack(() => expect_import_refused(text, 2, [
+    "row 3: odd.ans: not changed: author has 21 characters, and only 20 fit",
+    "row 4: bad.ans: not changed: a comment count of 9 points outside the file, so the artwork's end is unknown",
+  ]))
+}
+
+test "two rows for one file are refused, however it's spelled" with scenarios {
+  name = each("a.ans", "./a.ans", "sub/../a.ans", "/here/a.ans")
+  with_pack(() => {
+    write_file("sub/b.ans", art)
+    expect_import_refused("file,title\na.ans,Wyrm\n{name},Dragon\n", 2, [
+      "row 3: {name}: not changed: row 2 is for the same file",
+    ])
+  })
+}

@@ -58,6 +58,12 @@ pub fn RepairOptions.repair(self) -> Repair {
   if @fix_size { :count_and_size(count) } else { :count(count) }
 }
 
+pub data ImportOptions {
+  dry_run: Bool,  // print the changes, and save none
+}
+
+pub ImportOptions is cli.Cli
+
 pub data BadOption { name: Text, misfit: Misfit }
 
 pub fn SetOptions.changes(self) -> Changes {

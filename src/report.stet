@@ -3,6 +3,8 @@ import ./cp437
 import ./edits { CommentError }
 import ./fields { Misfit }
 import ./layout { Damage, Field, Padded, UnknownVersion }
+import ./revisions { BadCell, Difference, Place }
+import ./sheet { BadSheet, Row, RowProblem }
 
 // Lists a record's credits, with a line for each.
 pub fn credits(record: [u8]) -> List<Text> {
@@ -101,4 +103,47 @@ fn count_repair(count: u8) -> Text {
 
 pub fn uncounted_comments(count: u8) -> Text {
   "note: the comment count is 0, but a count of {count} would reach a COMNT marker"
+}
+
+pub fn bad_sheet(problem: BadSheet) -> Text {
+  match problem {
+    :not_utf8 => "the sheet isn't UTF-8"
+    :empty => "the sheet is empty"
+    :bad_quoting(number, kind) => "row {number}: {kind.message()}"
+    :unknown_column(name) => "the header has an unknown column, \"{name}\""
+    :repeated_column(name) => "the header repeats the column \"{name}\""
+    :no_file_column => "the header has no \"file\" column"
+  }
+}
+
+pub fn row_subject(sheet_row: Row) -> Text {
+  number = "row {sheet_row.number}"
+  if sheet_row.name.is_empty() { number } else { "{number}: {sheet_row.name}" }
+}
+
+pub fn row_problem(problem: RowProblem) -> Text {
+  match problem {
+    :no_name => "the row names no file"
+    :cell_count(found, expected) => {
+      "the row has {found.with_noun("cell", "cells")}, and the header has {expected}"
+    }
+    :same_file(number) => "row {number} is for the same file"
+  }
+}
+
+pub fn bad_cell(cell: BadCell) -> Text { "{place_name(cell.place)} {misfit(cell.misfit)}" }
+
+pub fn difference(found: Difference) -> Text {
+  "{place_name(found.place)}: {quoted_or_none(found.before)} -> {quoted_or_none(found.after)}"
+}
+
+fn place_name(place: Place) -> Text {
+  match place {
+    :credit(field) => field.name
+    :comment(number) => "comment {number}"
+  }
+}
+
+fn quoted_or_none(text: Text?) -> Text {
+  if text is some(shown) { "\"{shown}\"" } else { "none" }
 }

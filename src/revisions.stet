@@ -1,7 +1,7 @@
 // What a sheet's row asks of its file, and what that changes.
 import ./edits { Changes, CommentChanges, Credit, Line }
 import ./fields { Misfit }
-import ./layout { Field }
+import ./layout { Damage, Field }
 import ./listing { Listing }
 import ./sheet { Cells }
 
@@ -13,7 +13,10 @@ pub data BadCell { place: Place, misfit: Misfit }
 // A text is none if there's no such comment.
 pub data Difference { place: Place, before: Text?, after: Text? }
 
-pub data Revision { contents: List<u8>, differences: List<Difference> }
+// What the user is told of a revision. The damage is what the file still has afterward.
+pub data Summary { differences: List<Difference>, damage: Damage? = none }
+
+pub data Revision { contents: List<u8>, summary: Summary }
 
 // Works out the file's new contents, or returns none if the cells ask for nothing.
 pub fn revise(file: [u8], cells: Cells) -> Revision? {
@@ -22,7 +25,12 @@ pub fn revise(file: [u8], cells: Cells) -> Revision? {
   if changes == Changes {} { return none }
 
   contents = edits.apply(file, changes)
-  Revision { differences: differences(listed, Listing.of(contents)), contents }
+  summary = Summary {
+    differences: differences(listed, Listing.of(contents)),
+    damage: layout.check_count(contents, layout.comment_count(contents)),
+  }
+
+  Revision { contents, summary }
 }
 
 fn asked_changes(listed: Listing, cells: Cells) -> Changes {

@@ -22,10 +22,12 @@ test "only the cells that differ are stored" {
   cells = Cells { title: "Old", author: " Bo".pad_end(30), group: "", date: "96-02-29" }
   expect revise(sample.file(["One"]), cells) == Revision {
     contents: Sample { ..sample, author: " Bo", group: "" }.file(["One"]),
-    differences: [
-      Difference { place: :credit(:author), before: "Ann", after: " Bo" },
-      Difference { place: :credit(:group), before: "ACiD", after: "" },
-    ],
+    summary: Summary {
+      differences: [
+        Difference { place: :credit(:author), before: "Ann", after: " Bo" },
+        Difference { place: :credit(:group), before: "ACiD", after: "" },
+      ],
+    },
   }
 }
 
@@ -51,7 +53,7 @@ test "comment lines can be inserted, deleted and removed" {
 
 test "each comment number that reads differently is listed" {
   file = Sample { count: 3 }.file(["One", "Two", ""])
-  expect revise(file, Cells { comments: "One\nDeux" })?.differences == [
+  expect revise(file, Cells { comments: "One\nDeux" })?.summary.differences == [
     Difference { place: :comment(2), before: "Two", after: "Deux" },
     Difference { place: :comment(3), before: "", after: none },
   ]

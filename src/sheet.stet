@@ -64,7 +64,7 @@ pub fn Cells.credit(self, field: Field) -> Text? {
   }
 }
 
-pub type RowProblem = no_name | cell_count(found: Size, expected: Size)
+pub type RowProblem = no_name | cell_count(found: Size, expected: Size) | same_file(row: Size)
 
 // The number is the one that a spreadsheet shows beside the row.
 pub data Row { number: Size, name: Text, cells: Cells, problem: RowProblem? }
