@@ -1014,3 +1014,86 @@ test "two rows for one file are refused, however it's spelled" with scenarios {
     ])
   })
 }
+
+test "a bad sheet is refused" with scenarios {
+  (text, message) = each(
+    (concat([""]), "pack.csv: the sheet is empty"),
+    (concat(["file,title\na.ans,Caf", [0x82]]), "pack.csv: the sheet isn't UTF-8"),
+    (concat(["file,title\na.ans,Wyrm\n\"odd.ans,\n"]), "pack.csv: row 3: a quote isn't closed"),
+    (concat(["file,font\n"]), "pack.csv: the header has an unknown column, \"font\""),
+    (concat(["file,date,date\n"]), "pack.csv: the header repeats the column \"date\""),
+    (concat(["title\nWyrm\n"]), "pack.csv: the header has no \"file\" column"),
+  )
+
+  with_pack(() => expect_import_refused(text, 2, [message]))
+}
+
+test "a sheet that can't be read is reported" with scenarios {
+  with_pack(() => {
+    expect run_command("import gone.csv")
+      == CommandResult { exit_code: 3, stderr: "sauce: gone.csv: no such file or folder\n" }
+  })
+}
+
+test "one bad row stops the rows before and after it" with scenarios {
+  (line, exit_code, message) = each(
+    (",Wyrm", 2, "not changed: the row names no file"),
+    ("odd.ans", 2, "odd.ans: not changed: the row has 1 cell, and the header has 2"),
+    ("gone.ans,", 3, "gone.ans: no such file or folder"),
+    (".,", 3, ".: it's a folder"),
+    (
+      "new.ans,Wyrm",
+      1,
+      "new.ans: not changed: the record has version \"01\", and only 00 is understood",
+    ),
+  )
+
+  text = "file,title\na.ans,Wyrm\n{line}\nplain.txt,Wyrm\n"
+  with_pack(() => expect_import_refused(text, exit_code, ["row 3: {message}"]))
+}
+
+test "import exits with the highest code, wherever that row comes" with scenarios {
+  lines = ["a.ans,Wyrm", "pad.ans,Wyrm", "odd.ans,€", "gone.ans,Wyrm"]
+  high = each(1..4)
+  low = each(0..high)
+  (first, second) = each((low, high), (high, low))
+  with_pack(() => {
+    expect run_import("file,title\n{lines[first]}\n{lines[second]}\n").exit_code == high
+    expect changed_names().is_empty()
+  })
+}
+
+test "a cell is stored or refused just as set's option is" with scenarios {
+  (name, contents) = each(pack())
+  (column, text, options) = each(
+    ("title", "Wyrm", "--title"),
+    ("group", "€", "--group"),
+    ("date", "19940101", "--date"),
+    ("comments", "Greets", "--clear-comments --add-comment"),
+  )
+
+  with_pack(() => {
+    write_file("twin", contents)
+    expect run_import("file,{column}\n{name},{text}\n").exit_code
+      == run_command("set twin {options} {text}").exit_code
+    expect read_file_bytes(name) == read_file_bytes("twin")
+  })
+}
+
+test "import finds a file by the name that export gave it, and prints that safely" with scenarios {
+  (name, shown) = each(
+    ("1,\r\n2.ans ", "1,\u{fffd}\u{fffd}2.ans "),
+    ("'Tis.ans", "'Tis.ans"),
+    ("/tmp/a.ans", "/tmp/a.ans"),
+  )
+
+  with_file(art, () => {
+    write_file(name, Sample {}.file())
+    exported = run_command("export \"{name}\"").stdout
+    expect run_import(exported.replace("Dragon", "Wyrm")) == CommandResult {
+      stdout: "{shown}: title: \"Dragon\" -> \"Wyrm\"\n1 changed, 0 unchanged\n",
+    }
+
+    expect read_file_bytes(name) == Sample { title: "Wyrm" }.file()
+  })
+}
