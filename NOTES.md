@@ -42,5 +42,6 @@
 - A row's file has to be readable even if the row asks for nothing. A folder, a pipe or a device isn't.
 - A comments cell that ends with a line break has an empty last line. A file whose only comment is empty exports an empty cell, so it takes `set --clear-comments` to remove that.
 - `import` warns of each file that it changes and that's still damaged, as `set` does.
-- Each file is saved whole, but a pack isn't saved in one step. A failed save prints no total, and `--dry-run` can't foresee one.
+- Each file is saved whole, but a pack isn't saved in one step. A failed save prints no total, and `--dry-run` can't foresee one. If the disk fails just after a file is replaced, that file has changed though it isn't printed.
+- `import` syncs the folder of a file with nothing asked, so that a second run makes an interrupted save last. If the disk fails there, that's a failed save.
 - If a file changes between its row's check and its save, the row is worked out again, and what's printed is what was saved. If the row would then be refused, that's a failed save.

@@ -1,5 +1,6 @@
 // The sauce command. This is the only module that touches files or prints.
 import cli
+import file_details
 import io
 import printf
 import system
@@ -26,7 +27,7 @@ Command is cli.Cli
 
 // Files are only written by io.update, which replaces one in a single step and takes turns with
 // other runs.
-claim never uses files except [files.read, io.update]
+claim never uses files except [files.read, io.update, io.sync_parent]
 claim never uses io.update except [set, repair, save_row]
 
 // An edit gets the file and the options that were typed.
@@ -299,6 +300,9 @@ fn save_row(row: Row) -> Summary? {
   summary
 }
 
+// An earlier import may have stopped after it replaced this file and before that reached the disk.
+fn sync_row(row: Row) { io.sync_parent(file_details.resolve_link(path_of(row))) }
+
 fn import_rows(rows: [Row], is_dry_run: Bool) -> u8 {
   var exit_code: u8 = 0, row_numbers = Map<FileId, Size>(), previews = List<Summary?>()
   for row in rows {
@@ -311,8 +315,12 @@ fn import_rows(rows: [Row], is_dry_run: Bool) -> u8 {
   var changed_count = 0
   for index, row in rows {
     var summary = previews[index]
-    if summary is not none and not is_dry_run {
-      if attempt_row(row, () => summary = save_row(row)) != 0 { return exit_file_error }
+    if not is_dry_run {
+      code = attempt_row(row, () => {
+        if summary is none { sync_row(row) } else { summary = save_row(row) }
+      })
+
+      if code != 0 { return exit_file_error }
     }
 
     print_summary(row, summary else continue)

@@ -1,7 +1,9 @@
 // These tests run the real main on a simulated machine.
+import io
 import server/scenarios {
   CommandResult, check_all_or_nothing, check_concurrent, read_file_bytes, run_command, write_file,
 }
+import sim
 import system
 import ./samples { Sample, art, comment_block, lair, pack }
 
@@ -1095,5 +1097,122 @@ test "import finds a file by the name that export gave it, and prints that safel
     }
 
     expect read_file_bytes(name) == Sample { title: "Wyrm" }.file()
+  })
+}
+
+test "a failed save stops the import, and running it again finishes the job" with scenarios {
+  text = "file,title\na.ans,One\nlarge.ans,Two\nodd.ans,Three\n"
+  large = concat([art.repeat(10_000)])
+  with_pack(() => {
+    write_file("large.ans", large)
+    scenarios.main_host().edit_disk((edit disk) => disk.free_bytes = 50_000)
+    expect run_import(text) == CommandResult {
+      exit_code: 3,
+      stdout: "a.ans: title: \"Dragon\" -> \"One\"\n",
+      stderr: "sauce: row 3: large.ans: the disk is full\n",
+    }
+
+    expect changed_names() == ["a.ans"] and read_file_bytes("large.ans") == large
+
+    scenarios.main_host().edit_disk((edit disk) => disk.free_bytes = 500_000)
+    expect run_import(text) == CommandResult {
+      stdout: """
+        large.ans: title: "" -> "Two"
+        odd.ans: title: "I ␃ ANSI" -> "Three"
+        2 changed, 1 unchanged
+
+        """,
+    }
+
+    expect changed_names() == ["a.ans", "odd.ans"]
+  })
+}
+
+fn disk_change_count() -> Int {
+  scenarios.main_host().edit_disk((edit disk) => disk.changes_tried)
+}
+
+test "a preview or a refused import doesn't write at all" with scenarios {
+  (text, flags) = each((corrected_pack, "--dry-run"), ("file,title\na.ans,X\npad.ans,X\n", ""))
+  with_pack(() => {
+    write_file("pack.csv", text)
+    count = disk_change_count()
+    _ = run_command("import pack.csv {flags}")
+    expect disk_change_count() == count
+  })
+}
+
+test "a file with nothing asked isn't written, and its disk needn't allow that" with scenarios {
+  with_pack(() => {
+    host = scenarios.main_host()
+    write_file("pack.csv", exported_pack)
+    host.edit_disk((edit disk) => {
+      disk.free_bytes = 0
+      disk.can_sync_folders = false
+    })
+
+    entries = host.run_function(() => io.list(".") catch e { panic("{e}") })
+    expect run_command("import pack.csv") == CommandResult { stdout: "0 changed, 7 unchanged\n" }
+    expect host.run_function(() => io.list(".") catch e { panic("{e}") }) == entries
+  })
+}
+
+test "whatever fails, import leaves the old file or the new one" with scenarios {
+  with_file(Sample { count: 2 }.file(["First", "Second"]), () => {
+    write_file("pack.csv", "file,title,comments\na.ans,Wyrm,Second\n")
+    check_all_or_nothing("import pack.csv")
+  })
+}
+
+test "whatever fails, only saved changes are printed, and a second import finishes" with scenarios {
+  (before, after) = (Sample {}.file(), Sample { title: "Wyrm" }.file())
+  with_file(before, () => {
+    write_file("b.ans", before)
+    write_file("pack.csv", "file,title\na.ans,Wyrm\nb.ans,Wyrm\n")
+    printed = simulate(() => run_command("import pack.csv")).stdout
+    for name in ["a.ans", "b.ans"] {
+      contents = read_file_bytes(name)
+      expect contents == after or (contents == before and not printed.contains(name))
+    }
+
+    expect run_command("import pack.csv").exit_code == 0
+    expect saved() == after and read_file_bytes("b.ans") == after
+  })
+}
+
+test "an import takes turns with another command" with scenarios {
+  command = "import pack.csv"
+  other = each(command, Concurrent.title.arguments, Concurrent.comment.arguments)
+  (first, second) = each((command, other), (other, command))
+  with_file(Sample {}.file(), () => {
+    write_file("pack.csv", "file,title,author\na.ans,Dragon,Bob\n")
+    check_concurrent(first, second)
+  })
+}
+
+test "a file that's padded after its row's check gets no second record" with scenarios {
+  padded = concat([Sample {}.file(), "\n"])
+  with_file(art, () => {
+    write_file("pack.csv", "file,title\na.ans,Wyrm\n")
+    var exit_codes = Set<Int>()
+    for operation in 1..=40 {
+      write_file("a.ans", Sample {}.file())
+      (outcome, _) = sim.pause_at_file_operation(
+        operation,
+        1m,
+        () => run_command("import pack.csv"),
+        _ => write_file("a.ans", padded),
+      )
+
+      exit_codes.add(outcome.exit_code)
+      if outcome.exit_code == 0 {
+        expect saved() == padded or saved() == Sample { title: "Wyrm" }.file()
+      } else {
+        expect saved() == padded and outcome.stdout == ""
+      }
+    }
+
+    // The padding came before the check, before the save, or too late to matter.
+    expect exit_codes.keys() == [1, 3, 0]
   })
 }
