@@ -1216,3 +1216,82 @@ test "a file that's padded after its row's check gets no second record" with sce
     expect exit_codes.keys() == [1, 3, 0]
   })
 }
+
+// Stored texts are drawn from these, which a sheet or `set` treats specially.
+table Awkward | byte: u8 {
+  letter      | 'a'
+  digit       | '1'
+  dash        | '-'
+  apostrophe  | '\''
+  quote       | '"'
+  comma       | ','
+  space       | ' '
+  zero        | 0
+  cr          | '\r'
+  lf          | '\n'
+  mark        | 0x1a
+  hard_space  | 0xff
+}
+
+test "importing an untouched export changes nothing, whatever the files hold" (
+  pieces: List<Awkward>,
+  noise: List<(u8, u8)>,
+) with scenarios {
+  with_pack(() => {
+    var files = pack()
+    for edit file in files {
+      edit contents = file.1
+
+      // From the file's end, these are the starts of two comments and of the four credits.
+      for distance in [256, 192, 121, 86, 66, 46].filter(each => each <= contents.size) {
+        start = contents.size - distance
+        for index, piece in pieces.first_items(8) { contents[start + index] = piece.byte }
+      }
+
+      for (distance, byte) in noise {
+        contents[contents.size - 1 - Int(distance) % contents.size] = byte
+      }
+
+      write_file(file.0, contents)
+    }
+
+    exported = run_command("export {files.map(file => file.0).join(" ")}").stdout
+    expect run_import(exported) == CommandResult { stdout: "0 changed, 7 unchanged\n" }
+    for (name, contents) in files { expect read_file_bytes(name) == contents }
+  })
+}
+
+type Words = List<Word> where it.size <= 5
+
+test "an import and its preview match a simple model" (
+  title: Word,
+  old_words: Words,
+  new_words: Words,
+) with scenarios {
+  // Each old line has its own junk, which shows whose bytes a new line got.
+  old_lines = List.filled_by(old_words.size, at => "{old_words[at].text}\u{0}{at}")
+  before = Sample { title: "Wyrm", count: u8(old_lines.size) }.file(old_lines.map(line => line[..]))
+  cell = new_words.map(word => word.text).join("\n")
+  is_same = cell == old_words.map(word => word.text).join("\n")
+  words: List<Word> = if is_same { old_words } else if cell == "" { [] } else { new_words }
+
+  var lines = List<Str>(), stdout = ""
+  if title != :name { stdout += "a.ans: title: \"Wyrm\" -> \"{title.text}\"\n" }
+  for at in 0..5 {
+    was = old_words.get(at).map(word => "\"{word.text}\"") else "none"
+    now = words.get(at).map(word => "\"{word.text}\"") else "none"
+    if was != now { stdout += "a.ans: comment {at + 1}: {was} -> {now}\n" }
+
+    word = words.get(at) else continue
+    source = if was == now { at } else { old_words.find(word) }
+    lines.push(if source is some(kept) { old_lines[kept] } else { word.text })
+  }
+
+  stdout += if stdout == "" { "0 changed, 1 unchanged\n" } else { "1 changed, 0 unchanged\n" }
+  text = "file,title,comments\na.ans,{title.text},\"{cell}\"\n"
+  with_file(before, () => {
+    expect run_import(text, "--dry-run") == CommandResult { stdout } and saved() == before
+    expect run_import(text) == CommandResult { stdout }
+    expect saved() == Sample { title: title.text, count: u8(lines.size) }.file(lines)
+  })
+}
