@@ -97,3 +97,41 @@ cmp large.sound large.bin
 expect_exit 0 "$PROGRAM" set large.bin --clear-comments
 test "$(wc -c < large.bin)" -eq $((size + 129))
 head -c $size large.bin | cmp large.original -
+
+# The same artwork gets its comments back from a sheet.
+printf 'file,comments\nlarge.bin,"%s"\n' "$(seq -f '%064g' 255)" > large.csv
+expect_exit 0 "$PROGRAM" import large.csv
+cmp large.sound large.bin
+
+# A large pack with the most comments goes through a sheet.
+head -c 100 large.bin > small.ans
+tail -c $((1 + 5 + 255 * 64 + 128)) large.bin >> small.ans
+for n in $(seq 300); do cp small.ans "pack/$n.ans"; done
+"$PROGRAM" export pack/*.ans > pack.csv
+ls -il pack > listed
+expect_exit 0 "$PROGRAM" import pack.csv
+expect_text out '0 changed, 301 unchanged'
+
+sed 's/^0*200$/Greets/' pack.csv > corrected.csv
+"$PROGRAM" import corrected.csv --dry-run > preview
+ls -il pack | cmp listed -
+expect_exit 0 "$PROGRAM" import corrected.csv
+expect_text out '300 changed, 1 unchanged'
+cmp preview out
+"$PROGRAM" export pack/*.ans | cmp corrected.csv -
+
+# A link is another name for its file, and a pipe isn't waited for.
+ln pack/linked.ans hard.ans
+mkfifo pipe
+printf 'file\npack/linked.ans\nlink.ans\nhard.ans\npipe\n' > links.csv
+expect_exit 3 "$PROGRAM" import links.csv
+expect_text err 'row 3: link.ans: not changed: row 2 is for the same file'
+expect_text err 'row 4: hard.ans: not changed: row 2 is for the same file'
+expect_text err "row 5: pipe: it's a pipe"
+
+# Names start from the current folder and not the sheet's, and may leave it.
+printf 'file,author\n../link.ans,Bob\n' > outside.csv
+(cd pack && "$PROGRAM" import ../outside.csv && "$PROGRAM" import ../outside.csv) > out
+expect_text out '../link.ans: author: "Ann" -> "Bob"'
+expect_text out '0 changed, 1 unchanged'
+test -L link.ans
