@@ -29,6 +29,7 @@ Command is cli.Cli
 // other runs.
 claim never uses files except [files.read, io.update, io.sync_parent]
 claim never uses io.update except [set, repair, save_row]
+claim never uses save_row except [import_rows]
 
 // An edit gets the file and the options that were typed.
 claim before set(file, wanted) {
@@ -37,6 +38,10 @@ claim before set(file, wanted) {
 
 claim before repair(file, wanted) {
   any cli.read<Command>(_, _, _, _, _) returned command { command == :repair(file, wanted) }
+}
+
+claim before import_sheet(file, wanted) {
+  any cli.read<Command>(_, _, _, _, _) returned command { command == :import(file, wanted) }
 }
 
 const exit_damaged: u8 = 1
@@ -268,6 +273,13 @@ data FileId { device: Int, inode: Int }
 
 // Works out what a row would change, and notes it as its file's row.
 fn check_row(row: Row, edit row_numbers: Map<FileId, Size>) -> Summary? {
+  claim never uses files except [files.read]
+  claim if succeeds {
+    row.problem is none and any io.read(_, _) returned bytes {
+      revisions.revise(bytes, row.cells) returns revision and result == revision?.summary
+    }
+  }
+
   if row.problem is some(problem) { fail problem }
 
   path = path_of(row)
@@ -288,6 +300,13 @@ fn save_row(row: Row) -> Summary? {
   path = path_of(row)
   var summary: Summary? = none
   io.update(path, contents => {
+    claim if succeeds {
+      contents is some(file)
+        and revisions.revise(file, row.cells) returns answer
+        and summary == answer?.summary
+        and if answer is some(saved) { result == saved.contents } else { result == file }
+    }
+
     before = contents else fail io.error(path, :missing)
     revision = revisions.revise(before, row.cells)
     summary = revision?.summary
@@ -304,8 +323,35 @@ fn save_row(row: Row) -> Summary? {
 fn sync_row(row: Row) { io.sync_parent(file_details.resolve_link(path_of(row))) }
 
 fn import_rows(rows: [Row], is_dry_run: Bool) -> u8 {
+  claim if is_dry_run { io.update never called }
+
+  // Nothing is saved or printed until every row has passed its check.
+  claim before io.update(_, _, _, _) {
+    every each in rows { check_row(row: each) returned _ }
+  }
+
+  claim if check_row failed _ {
+    result != 0 and io.update never called and Console.print never called
+  }
+
+  // Only a row that asks for something is saved, and a failed save is the last.
+  claim before save_row(saved) {
+    check_row(row: saved) returned some(_) and save_row never failed
+  }
+
+  claim if save_row failed _ { result == 3 }
+
   var exit_code: u8 = 0, row_numbers = Map<FileId, Size>(), previews = List<Summary?>()
-  for row in rows {
+  for index, row in rows {
+    invariant if check_row failed _ { exit_code != 0 }
+    invariant if exit_code == 0 {
+      previews.size == index and every at in 0..index {
+        any check_row(checked, _) returned preview {
+          checked == rows[at] and preview == previews[at]
+        }
+      }
+    }
+
     code = attempt_row(row, () => previews.push(check_row(row, edit row_numbers)))
     exit_code = max(exit_code, code)
   }
@@ -314,6 +360,8 @@ fn import_rows(rows: [Row], is_dry_run: Bool) -> u8 {
 
   var changed_count = 0
   for index, row in rows {
+    invariant save_row never failed
+
     var summary = previews[index]
     if not is_dry_run {
       code = attempt_row(row, () => {
@@ -340,6 +388,10 @@ fn print_summary(row: Row, summary: Summary) {
 }
 
 fn import_sheet(file: cli.File, wanted: ImportOptions) -> u8 {
+  claim before import_rows(given, is_dry_run) {
+    is_dry_run == wanted.dry_run and any sheet.read_rows(_) returned all { given == all }
+  }
+
   rows = sheet.read_rows(io.read(file.path())) catch e {
     return match e {
       io.Error(error) => report_file_error(error)

@@ -3,6 +3,7 @@ import ./edits { Changes, CommentChanges, Credit, Line }
 import ./fields { Misfit }
 import ./layout { Damage, Field }
 import ./listing { Listing }
+import ./rules
 import ./sheet { Cells }
 
 // Comments are numbered from 1.
@@ -20,6 +21,24 @@ pub data Revision { contents: List<u8>, summary: Summary }
 
 // Works out the file's new contents, or returns none if the cells ask for nothing.
 pub fn revise(file: [u8], cells: Cells) -> Revision? {
+  // It's an edit like set's, so all that's proved of those holds for it.
+  claim if succeeds and result is some(revision) {
+    asked_changes(Listing.of(file), cells) returns asked
+      and edits.apply(file, asked) returns edited
+      and revision.contents == edited
+  }
+
+  claim if succeeds and result is some(revision) {
+    rules.keeps_artwork(file, revision.contents) and rules.has_one_record(file, revision.contents)
+  }
+
+  claim if succeeds and result is some(revision) {
+    (before, after) = (Listing.of(file), Listing.of(revision.contents))
+    revision.summary.differences
+      == credit_differences(before, after)
+        + comment_differences(before.comments(), after.comments())
+  }
+
   listed = Listing.of(file)
   changes = asked_changes(listed, cells)
   if changes == Changes {} { return none }
@@ -31,6 +50,16 @@ pub fn revise(file: [u8], cells: Cells) -> Revision? {
   }
 
   Revision { contents, summary }
+}
+
+// Whatever a file holds, the texts that export gives it are neither stored nor refused.
+pub proof fn untouched_cells_ask_for_nothing(file: [u8], cells: Cells) {
+  require every field: Field {
+    cells.credit(field) is none or cells.credit(field) == Listing.of(file).credit(field)
+  }
+
+  require cells.comments is none or cells.comments == Listing.of(file).comments_cell()
+  claim revise(file, cells) returns revision and revision is none
 }
 
 fn asked_changes(listed: Listing, cells: Cells) -> Changes {
@@ -85,23 +114,55 @@ fn comment_texts(cell: Str) -> List<Text> {
 fn trimmed(text: Str) -> Str { text.trim_end_chars(" ") }
 
 fn differences(before: Listing, after: Listing) -> List<Difference> {
+  credit_differences(before, after) + comment_differences(before.comments(), after.comments())
+}
+
+// This and the next list each text that reads differently, and no other.
+fn credit_differences(before: Listing, after: Listing) -> List<Difference> {
+  claim every each in result {
+    each.place is :credit(field)
+      and each.before == before.credit(field)
+      and each.after == after.credit(field)
+      and each.before != each.after
+  }
+
+  claim every field: Field {
+    before.credit(field) == after.credit(field)
+      or any each in result { each.place == :credit(field) }
+  }
+
   var found = List<Difference>()
   for field in Field.all {
-    found.push(Difference {
-      place: :credit(field),
-      before: before.credit(field),
-      after: after.credit(field),
-    })
+    (was, now) = (before.credit(field), after.credit(field))
+    if was != now {
+      found.push(Difference { place: :credit(field), before: was, after: now })
+    }
   }
 
-  (old_texts, new_texts) = (before.comments(), after.comments())
-  for index in 0..max(old_texts.size, new_texts.size) {
-    found.push(Difference {
-      place: :comment(index + 1),
-      before: old_texts.get(index),
-      after: new_texts.get(index),
-    })
+  found
+}
+
+fn comment_differences(before: [Text], after: [Text]) -> List<Difference> {
+  claim every each in result {
+    each.place is :comment(number)
+      and number >= 1
+      and each.before == before.get(number - 1)
+      and each.after == after.get(number - 1)
+      and each.before != each.after
   }
 
-  found.filter(each => each.before != each.after)
+  claim every at in 0..max(before.size, after.size) {
+    before.get(at) == after.get(at)
+      or any each in result { each.place is :comment(number) and number == at + 1 }
+  }
+
+  var found = List<Difference>()
+  for index in 0..max(before.size, after.size) {
+    (was, now) = (before.get(index), after.get(index))
+    if was != now {
+      found.push(Difference { place: :comment(index + 1), before: was, after: now })
+    }
+  }
+
+  found
 }

@@ -37,6 +37,7 @@ fn starts_risky(text: Str) -> Bool { text.get(0) is some(first) and risky_starts
 
 fn guarded(text: Str) -> Text {
   claim result.get(0) is not some('0'..='9' | '=' | '+' | '-' | '@')
+  claim unguarded(result) == text
 
   if starts_risky(text) { "'{text}" } else { text }
 }
