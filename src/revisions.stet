@@ -3,6 +3,7 @@ import ./edits { Changes, CommentChanges, Credit, Line }
 import ./fields { Misfit }
 import ./layout { Damage, Field }
 import ./listing { Listing }
+import ./options
 import ./rules
 import ./sheet { Cells }
 
@@ -63,6 +64,30 @@ pub proof fn untouched_cells_ask_for_nothing(file: [u8], cells: Cells) {
 }
 
 fn asked_changes(listed: Listing, cells: Cells) -> Changes {
+  claim if (cells.comments is none or cells.comments == listed.comments_cell())
+      and (every field: Field {
+        cells.credit(field) is none or cells.credit(field) == listed.credit(field)
+      }) {
+    succeeds and result == Changes {}
+  }
+
+  // A credit only changes if its own cell differs, and then it gets all of that cell's text.
+  claim if succeeds {
+    every each in result.credits {
+      cells.credit(each.field) is some(text)
+        and text != listed.credit(each.field)
+        and options.spells_credit(each.bytes, each.field, trimmed(text))
+    }
+  }
+
+  claim if succeeds {
+    if cells.comments is some(text) {
+      asked_comments(listed, text) returns asked and result.comments == asked
+    } else {
+      result.comments == CommentChanges {}
+    }
+  }
+
   var credits = List<Credit>()
   for field in Field.all {
     cell = cells.credit(field) else continue
@@ -86,6 +111,19 @@ fn asked_credit(field: Field, shown: Str, cell: Str) -> Credit? {
 }
 
 fn asked_comments(listed: Listing, cell: Str) -> CommentChanges {
+  claim if cell == listed.comments_cell() { succeeds and result == CommentChanges {} }
+
+  // Each of the cell's lines is stored whole, or as an old line that reads the same.
+  claim if succeeds and result != CommentChanges {} {
+    wanted = comment_texts(cell)
+    result.clear
+      and result.additions.size == wanted.size
+      and every index, line in result.additions {
+        fields.spells(line, wanted[index])
+          or (listed.lines.has(line) and fields.read_text(line) == wanted[index])
+      }
+  }
+
   // Cells are compared, and not lines, since one empty line is exported just as none are.
   texts = comment_texts(cell)
   if texts == comment_texts(listed.comments_cell()) { return CommentChanges {} }
