@@ -28,7 +28,7 @@
   - The supposed comments hold an end-of-file mark, as their last byte or just before a COMNT, and the size doesn't say that the artwork ends where they start. A size of 0 only says so if it points at a mark. So `--fix-size` can't overrule this if the comments start the file, or from 4 GiB up.
 - Each report of those two cases names `--fix-size`, and warns that the lines could be artwork. `--fix-size` on a padded file is refused with exit code 1, like any count repair.
 - A count of 0 is never damage, so `show` exits with 0 when it notes hidden comments. A comment edit of such a file is refused along with the rest of its command, and the message names every count that would fit.
-- A comment edit is refused, with exit code 2, if the record's wrong file size would make the new comments look like artwork. That happens if it points just past their last line or at a COMNT in their text, or if the edit puts a COMNT straight after an end-of-file mark in an old line. The message names the `--fix-size` repair that keeps the present count.
+- A comment edit is refused, with exit code 2, if the record's wrong file size would make the new comments look like artwork. That happens if it points just past their last line or at a COMNT in their text, or if the edit puts a COMNT or the record straight after an end-of-file mark in an old line. The message names the `--fix-size` repair that keeps the present count.
 - One `set` clears comments first, then replaces lines, and then adds lines, whatever the order of its options. Giving two texts for one field or line is refused.
 - `--replace-comment` refuses a text that's one of `set`'s own options, such as `--help` or `--title=X`, since its real text was probably left out.
 - `--date` takes YYYY-MM-DD or CCYYMMDD, and the day has to exist. A stored date that isn't valid is shown as it is and marked, and isn't damage.
@@ -41,7 +41,7 @@
 - Two names are one file if they lead to the same one, by a symbolic or a hard link too. The later row is the one that's refused.
 - A row's file has to be readable even if the row asks for nothing. A folder, a pipe or a device isn't.
 - A comments cell that ends with a line break has an empty last line. A file whose only comment is empty exports an empty cell, so it takes `set --clear-comments` to remove that.
-- `import` warns of each file that it changes and that's still damaged, as `set` does.
+- `import` warns of each file that it changes and that's still damaged, as `set` does, and so does `--dry-run`.
 - Each file is saved whole, but a pack isn't saved in one step. A failed save prints no total, and `--dry-run` can't foresee one. If the disk fails just after a file is replaced, that file has changed though it isn't printed.
 - `import` syncs the folder of a file with nothing asked, so that a second run makes an interrupted save last. If the disk fails there, that's a failed save.
 - If a file changes between its row's check and its save, the row is worked out again, and what's printed is what was saved. If the row would then be refused, that's a failed save.

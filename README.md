@@ -23,6 +23,32 @@ That prints:
 
 A title holds 35 characters, an author or a group 20, and each of up to 255 comment lines 64. Text is stored in code page 437. If it's too long, or has a character that can't be stored, the whole command is refused.
 
+## A whole pack through a spreadsheet
+List the pack, correct the list in a spreadsheet, save it as UTF-8 CSV, preview it and apply it:
+
+    sauce export *.ans > pack.csv
+    sauce import pack.csv --dry-run
+    sauce import pack.csv
+
+Both imports print each change and a total of files, but `--dry-run` writes nothing:
+
+    a.ans: title: "Dragon" -> "Wyrm"
+    a.ans: comment 2: none -> "Greets"
+    1 changed, 3 unchanged
+
+The columns are `file,status,title,author,group,date,comments`. The status is `ok`, `no record`, `damaged`, `hidden comments`, `padded` or `unknown version`. The texts are those that `show` prints, with all the comment lines in one cell. A cell that starts with a digit or one of `=+-@'` gets a `'` in front, so that a spreadsheet leaves it alone, and `import` drops that again. `export` exits as `show` does. A file that's unreadable, or whose name isn't UTF-8, gets a message, no row and code 3.
+
+When you import:
+- Columns come in any order, and only `file` is needed. `status` and empty rows are ignored, and a missing column changes nothing.
+- A cell that says what `export` would print now asks for nothing, even if `set` would refuse that text or file. Trailing spaces are ignored, and a valid date may be YYYY-MM-DD or CCYYMMDD.
+- Any other cell is stored by `set`'s rules. An empty one blanks the field or removes the comments.
+- A changed comments cell gives all the lines. A line that reads like an old one keeps that one's bytes: the one with its number if that matches, or else the first.
+- Names start from the current folder, and can lead to any file that you can write. So preview a sheet that came from someone else.
+
+Every row is checked before anything is saved. If any is refused, no file changes, each bad row's number, file and reason go to standard error, and the exit code is the highest of the rows'. These give code 2: a sheet that's empty or isn't UTF-8, broken quoting, an unknown or repeated column, no `file` column, a row with no name or the wrong number of cells, and two rows for one file.
+
+If a save fails, the import stops with code 3, having printed only the saved changes. Run it again to finish the job.
+
 ## A damaged comment count
 If the count points outside the file, to a spot without the COMNT marker, or to a COMNT that the record's file size or the end-of-file mark puts inside the artwork, `show` says so and lists the counts that would fit. You can still set the title, author, group and date, but comment edits are refused until you choose a count:
 
@@ -58,7 +84,7 @@ That removes just the padding, and takes no other option. Anything else, such as
 |-|-|
 | 0 | Done. That includes showing a file with no record, and setting the credits of a damaged one. |
 | 1 | The file's count is damaged, its record is padded or has an unknown version, or a comment edit would bury comments. Nothing was changed. |
-| 2 | The command is wrong, or asks for something that doesn't fit. Nothing was changed. |
+| 2 | The command or the sheet is wrong, or asks for something that doesn't fit. Nothing was changed. |
 | 3 | A file couldn't be read or saved. |
 | 101 | The output couldn't be written, or `sauce` has a bug. |
 
@@ -77,15 +103,24 @@ Proved, for every file, of the bytes that an edit or a repair works out:
 - No repair changes a byte before the record. A count repair changes only the count, and with `--fix-size` the size, and leaves the file sound.
 - `--fix-size` stores the size given above, whatever the old one was. With the true count, it makes a file whose size and count are both right, if the artwork is under 4 GiB and there's some artwork or a mark.
 
+Proved of a sheet's row, for every file:
+- Its edit is worked out as `set`'s is, so all that's said above about the artwork and the single record holds for it.
+- Cells that hold the file's own texts ask for nothing, and aren't refused. A `'` that `export` adds is dropped again.
+- A credit or the comments only change if their own cell differs. What's stored is then the cell's whole text, or for a comment an old line that reads the same. Splitting a cell into lines and dropping trailing spaces are only tested, and so are which old line is kept and that no changed cell is overlooked.
+- The changes that are worked out for printing are just the credits and comment numbers that read differently in the new bytes, each with its old and new text. Reading a file's texts is only tested.
+
 Proved of the commands:
-- `set` and `repair` save just those bytes, in one update of the file that was named, and report success just if that update succeeded. Nothing else writes a file.
+- `set` and `repair` save just those bytes, in one update of the file that was named, and report success just if that update succeeded.
+- `import` updates no file in a dry run, or until every row has passed its check. If a row is refused, it updates nothing, prints no change and reports failure. It only saves rows that ask for something, each with the bytes that its cells give, and stops with code 3 at a failed save.
+- Nothing else writes a file.
+- The status that `export` works out for a file is the right one, and it gives the file the same code as `show`.
 - `show` gives code 1 to a file that it has read just if its count is damaged, it's padded or its version is unknown. It words a note about hidden comments for just the files whose comment edits are refused over them.
 
 Where the proofs stop:
 - The two promises about a run of edits and repairs leave out `--fix-size`. After it, they hold for the artwork that you named.
 - If a corrupt count lands on the letters COMNT in the artwork, and the file size is wrong too, the end-of-file mark is the only clue. If it's missing, or the size agrees with the corrupt count, a comment edit takes the rest of the artwork for comments. A good file can have the very same bytes.
 - If a count of 0 hides comments and the size counts them too, the file has the same bytes as a good one. There's no note, and they're artwork until you repair the count with `--fix-size`.
-- The proofs start at the parsed command line, and end at the standard library's `io.update`. They cover calls that return, and so not running out of memory.
+- The proofs start at the parsed command line or sheet, and end at the standard library's `io.update`. They cover calls that return, and so not running out of memory.
 - They take the code page's table as given. It's tested against the published one, for every character.
 
-Only tested: parsing the command line, refusing a `set` that asks for nothing, which dates exist, all that's printed, the counts and repairs that messages suggest, the program's final exit code, and that a save happens completely or not at all. Saving is tested with simulated kills, power cuts, disk failures and two commands at once. On a disk with no journal, such as FAT or exFAT, a power cut during a save can lose the file.
+Only tested: parsing the command line, writing and reading CSV, finding the file that a row names, noticing two rows for one file, refusing a `set` that asks for nothing, which dates exist, all that's printed, the counts and repairs that messages suggest, the program's final exit code, that a second import finishes an interrupted one, and that a save happens completely or not at all. Saving is tested with simulated kills, power cuts, disk failures and two commands at once. On a disk with no journal, such as FAT or exFAT, a power cut during a save can lose the file.
