@@ -1,7 +1,8 @@
 # Notes
 
 ## Open questions about the spec
-- **Should a sheet be able to name files outside the current folder?** For now it can, by `..`, an absolute name or a link, since `export` lists whatever it's given. So a sheet from a stranger could add a record to any file that I can write, and `--dry-run` is the way to see that first.
+- **Is it all right that the command line can't follow a link out of the current folder?** Stet's limits deny that once the folder is listed, and only access to every file would lift it. So if `link.ans` here leads to `../art/a.ans`, every command refuses `link.ans` with code 3. Naming `../art/a.ans` works.
+- **Should `strip` remove a last 0x1A that the record's file size counts as artwork?** For now it stays, by rule 1, since binary artwork with no mark can end with that byte. If an old tool counted a real mark in the size, `--fix-size` before `strip` gets it removed.
 
 ## Rules that must always hold
 1. No edit changes, moves or drops a byte of my artwork. With `--fix-size`, I say where it ends.
@@ -12,10 +13,13 @@
 6. An edit happens completely or not at all, even if it's refused, the disk fails or another edit runs beside it.
 7. If my file was sound before an edit, it's sound after it.
 8. No repair changes a byte before the record. A count repair leaves the file sound, and trimming removes only padding.
-9. A comment edit never buries comments that `show` has noted.
+9. Neither a comment edit nor `strip` ever buries comments that `show` has noted.
 10. Importing an untouched export changes no file, whatever the files hold.
 11. If any row of a sheet is refused, no file changes.
 12. The preview lists exactly what the import changes.
+13. If `set` gave a file its first record, `strip` gives me back the original, byte for byte.
+14. No sheet changes a file outside the current folder.
+15. Only `strip` removes a record.
 
 ## Other rules
 - Only the last 128 bytes, or the last before any padding, can be the record. An older record further up counts as artwork.
@@ -35,11 +39,13 @@
 - `show` ends a text at its first zero byte, drops trailing spaces, and prints control codes as pictures such as ␛. Control codes can't be typed into a field.
 - `show` carries on past a bad file, and exits with the highest code.
 - An edit reads the whole file, needs about three times its size in memory, and replaces it with a new one. That keeps its permissions and follows a symbolic link, but changes its modification time and leaves other hard links with the old bytes. If it's killed, it may leave a hidden copy beside the file, which the next edit removes.
+- `strip` removes one record a run. If an older one is then at the file's end, that's the file's record.
 - `export` prints a file's name exactly, even if it has control codes, so that `import` can find it. `import` takes a name exactly too, with any trailing spaces or CRLF, and prints it as `show` does.
 - A row's number is the one that a spreadsheet shows, so it counts skipped rows, even above the header, and not the line breaks in a cell. Column names have to match exactly.
 - A sheet with only a header changes nothing and exits with 0. If its encoding, quoting or header is wrong, only that is reported, and no row is checked.
 - Two names are one file if they lead to the same one, by a symbolic or a hard link too. The later row is the one that's refused.
 - A row's file has to be readable even if the row asks for nothing. A folder, a pipe or a device isn't.
+- A row behind a folder that I may not enter gets the same message as one whose link leads outside. So does every row if the current folder is `/`, `/dev` or in `/proc`.
 - A comments cell that ends with a line break has an empty last line. A file whose only comment is empty exports an empty cell, so it takes `set --clear-comments` to remove that.
 - `import` warns of each file that it changes and that's still damaged, as `set` does, and so does `--dry-run`.
 - Each file is saved whole, but a pack isn't saved in one step. A failed save prints no total, and `--dry-run` can't foresee one. If the disk fails just after a file is replaced, that file has changed though it isn't printed.
