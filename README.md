@@ -23,6 +23,13 @@ That prints:
 
 A title holds 35 characters, an author or a group 20, and each of up to 255 comment lines 64. Text is stored in code page 437. If it's too long, or has a character that can't be stored, the whole command is refused.
 
+## Taking the SAUCE off
+    sauce strip FILE_ID.DIZ
+
+That removes the record, its comments and the one end-of-file mark (0x1A) just before them, if there is one. If `set` gave the file its first record, you get the original back, byte for byte. A file with no record is refused with code 2.
+
+Like a comment edit, `strip` is refused with code 1 if the count is damaged or hides comments, or the record is padded or has an unknown version. If the record's file size counts that last 0x1A as artwork, it stays. If you know that it's a mark, repair the size with `--fix-size` first.
+
 ## A whole pack through a spreadsheet
 List the pack, correct the list in a spreadsheet, save it as UTF-8 CSV, preview it and apply it:
 
@@ -73,7 +80,7 @@ If the count is 0 but another count would fit, `show` prints a note, and comment
 From 4 GiB up, that can't keep them as artwork, since the size is stored as 0. Comment edits then stay refused until you repair to the count that fits.
 
 ## A padded record
-A transfer such as XMODEM can leave padding after the record. A file is padded if its last 128 bytes don't start with SAUCE, but it ends with a SAUCE00 record and then 1 to 1,024 bytes that are each 0x1A, zero, CR or LF. If the record fits in several places, it's the last. `show` prints a padded file's credits without its comments, and `set` and count repairs are refused until you remove the padding:
+A transfer such as XMODEM can leave padding after the record. A file is padded if its last 128 bytes don't start with SAUCE, but it ends with a SAUCE00 record and then 1 to 1,024 bytes that are each 0x1A, zero, CR or LF. If the record fits in several places, it's the last. `show` prints a padded file's credits without its comments, and `set`, `strip` and count repairs are refused until you remove the padding:
 
     sauce repair dragon.ans --trim-padding
 
@@ -83,7 +90,7 @@ That removes just the padding, and takes no other option. Anything else, such as
 | Exit code | Meaning |
 |-|-|
 | 0 | Done. That includes showing a file with no record, and setting the credits of a damaged one. |
-| 1 | The file's count is damaged, its record is padded or has an unknown version, or a comment edit would bury comments. Nothing was changed. |
+| 1 | The file's count is damaged, its record is padded or has an unknown version, or a comment edit or `strip` would bury comments. Nothing was changed. |
 | 2 | The command or the sheet is wrong, or asks for something that doesn't fit. Nothing was changed. |
 | 3 | A file couldn't be read or saved. |
 | 101 | The output couldn't be written, or `sauce` has a bug. |

@@ -158,6 +158,20 @@ fn trim_padding(file: [u8]) -> List<u8> {
   copy file[..start]
 }
 
+// Removes the record, its comments and the end-of-file mark before them.
+pub fn strip(file: [u8]) -> List<u8> {
+  if layout.find_record(file) is none { fail NoRecord {} }
+  refuse_hidden_comments(file)
+  copy layout.artwork(file)
+}
+
+fn refuse_hidden_comments(file: [u8]) {
+  require file.size >= record_size
+
+  counts = layout.hidden_counts(file)
+  if not counts.is_empty() { fail HiddenComments { counts } }
+}
+
 fn with_record(file: [u8]) -> List<u8> {
   if layout.find_record(file) is not none { return copy file }
 
@@ -185,8 +199,7 @@ fn set_credits(edit file: List<u8>, credits: [Credit]) {
 fn change_comments(edit file: List<u8>, changes: CommentChanges) {
   require file.size >= record_size
 
-  counts = layout.hidden_counts(file)
-  if not counts.is_empty() { fail HiddenComments { counts } }
+  refuse_hidden_comments(file)
 
   parts = layout.split(file)
   body_size = parts.body.size

@@ -206,3 +206,13 @@ pub fn split(file: [u8]) -> Parts {
     comment_lines: file[record_start - Int(count) * line_size..record_start],
   }
 }
+
+// All that comes before the metadata and its end-of-file mark. A last 0x1A that the record's file
+// size counts is the artwork's own.
+pub fn artwork(file: [u8]) -> [u8] {
+  require file.size >= record_size
+
+  body = split(file).body
+  has_mark = body.last() == end_of_file_mark and stated_size(file) != body.size
+  if has_mark { body[..body.size - 1] } else { body }
+}

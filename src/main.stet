@@ -18,6 +18,7 @@ type Command =
   | show(files: Files)  // print each file's credits and comments
   | set(file: cli.File, SetOptions)  // change a file's credits, and add a record if it has none
   | repair(file: cli.File, RepairOptions)  // correct a comment count or size, or remove padding
+  | strip(file: cli.File)  // remove a file's record, comments and end-of-file mark
   | export(files: Files)  // print the files' credits and comments as CSV, for a spreadsheet
   | import(sheet: cli.File, ImportOptions)  // apply such a sheet, unless any of its rows is refused
 
@@ -28,7 +29,7 @@ Command is cli.Cli
 // Files are only written by io.update, which replaces one in a single step and takes turns with
 // other runs.
 claim never uses files except [files.read, io.update, io.sync_parent]
-claim never uses io.update except [set, repair, save_row]
+claim never uses io.update except [set, repair, strip, save_row]
 claim never uses save_row except [import_rows]
 
 // An edit gets the file and the options that were typed.
@@ -38,6 +39,10 @@ claim before set(file, wanted) {
 
 claim before repair(file, wanted) {
   any cli.read<Command>(_, _, _, _, _) returned command { command == :repair(file, wanted) }
+}
+
+claim before strip(file) {
+  any cli.read<Command>(_, _, _, _, _) returned command { command == :strip(file) }
 }
 
 claim before import_sheet(file, wanted) {
@@ -133,7 +138,7 @@ fn refuse(exit_code: u8, subject: Str, reason: Str) -> u8 {
 // Runs an edit, says why if it's refused, and returns the exit code.
 fn attempt_edit(
   subject: Str,
-  work: fn() fails io.Error | UnknownVersion | Padded | Damage | HiddenComments | CommentError | BadCell | RowProblem,
+  work: fn() fails io.Error | UnknownVersion | Padded | Damage | HiddenComments | CommentError | NoRecord | BadCell | RowProblem,
 ) -> u8 fails io.Error {
   work() catch e {
     return match e {
@@ -154,6 +159,7 @@ fn attempt_edit(
         exit_damaged
       }
       CommentError(problem) => refuse(exit_bad_command, subject, report.comment_error(problem))
+      NoRecord(_) => refuse(exit_bad_command, subject, "there's no SAUCE record")
       BadCell(cell) => refuse(exit_bad_command, subject, report.bad_cell(cell))
       RowProblem(problem) => refuse(exit_bad_command, subject, report.row_problem(problem))
     }
@@ -229,6 +235,14 @@ fn repair(file: cli.File, wanted: RepairOptions) -> u8 {
   }
 
   0
+}
+
+fn strip(file: cli.File) -> u8 {
+  attempt_edit(file.text(), () => io.update(file.path(), contents => {
+    edits.strip(contents else fail io.error(file.path(), :missing))
+  })) catch e {
+    report_file_error(e)
+  }
 }
 
 fn export_file(file: cli.File) -> u8 {
@@ -408,6 +422,7 @@ fn main() -> u8 {
     :show(files) => show_all(files)
     :set(file, wanted) => set(file, wanted)
     :repair(file, wanted) => repair(file, wanted)
+    :strip(file) => strip(file)
     :export(files) => export_all(files)
     :import(file, wanted) => import_sheet(file, wanted)
   }

@@ -850,6 +850,120 @@ test "show copes with any damaged byte" (position: u16, byte: u8) with scenarios
   })
 }
 
+const hello = "\u{1b}[0mhello\r\n"
+
+fn tagged_hello(mark: Str, comments: [Str]) -> List<u8> {
+  record = lair(file_size: 11, count: u8(comments.size))
+  concat([hello, mark, comment_block(comments), record.last_items(128)])
+}
+
+test "strip takes the SAUCE off a file, once" with scenarios {
+  description = "ACiD pack 02/96\r\n"
+  with_file(tagged_hello("\u{1a}", ["-= greets =-", "For The Lair"]), () => {
+    write_file("bare.ans", tagged_hello("", []))
+    write_file("FILE_ID.DIZ", description)
+    expect run_command("set FILE_ID.DIZ --title Oops --add-comment 'Wrong file'")
+      == CommandResult {}
+
+    var stdout: Text = sheet_header
+    for (name, original) in [("FILE_ID.DIZ", description), ("a.ans", hello), ("bare.ans", hello)] {
+      expect run_command("strip {name}") == CommandResult {}
+      expect read_file_bytes(name) == original.bytes
+      stdout += "{name},no record,,,,,\n"
+    }
+
+    expect run_command("export FILE_ID.DIZ a.ans bare.ans") == CommandResult { stdout }
+    expect_refused("strip a.ans", 2, "there's no SAUCE record")
+  })
+}
+
+test "strip removes one mark and one record at most, and may leave nothing" with scenarios {
+  older = Sample {}.file()
+  (artwork, mark) = each(
+    (concat([""]), ""),
+    (concat([""]), "\u{1a}"),
+    (concat([art]), ""),
+    (concat([art, "\u{1a}"]), "\u{1a}"),
+    (older, ""),
+    (older, "\u{1a}"),
+  )
+
+  comments = List.filled(each(0, 1, 255), "Real"[..])
+  sample = Sample { file_size: u32(each(artwork.size, 0, 50_000)), count: u8(comments.size) }
+  with_file(concat([artwork, mark, comment_block(comments), sample.record()]), () => {
+    expect run_command("strip a.ans") == CommandResult {}
+    expect saved() == artwork
+  })
+}
+
+test "strip keeps a 0x1A that the size counts as artwork, unless that's repaired" with scenarios {
+  comments = List.filled(each(0, 1), "Real"[..])
+  contents = Sample { file_size: 15, count: u8(comments.size) }.file(comments)
+  with_file(contents, () => {
+    expect run_command("strip a.ans") == CommandResult {}
+    expect saved() == "{art}\u{1a}".bytes
+
+    write_file("a.ans", contents)
+    expect run_command("repair a.ans --comment-count {comments.size} --fix-size")
+      == CommandResult {}
+    expect run_command("strip a.ans") == CommandResult {}
+    expect saved() == art.bytes
+  })
+}
+
+test "strip refuses a doubtful file just as a comment edit does" with scenarios {
+  contents = each(
+    lair(count: 9),
+    lair(count: 0),
+    lair(file_size: 87),
+    Sample { count: 1 }.file(["First", "Second"]),
+    Sample { file_size: 0, count: 1 }.file(["\u{1a}COMNT"]),
+    Sample { version: "01" }.file(),
+    concat([lair(), [0x1a; 41]]),
+  )
+
+  with_file(contents, () => {
+    refusal = run_command("strip a.ans")
+    expect refusal.exit_code == 1 and saved() == contents
+    expect refusal == run_command("set a.ans --clear-comments")
+  })
+}
+
+test "strip takes one file that exists, and no options" with scenarios {
+  with_file(lair(), () => {
+    for arguments in ["", "a.ans a.ans", "a.ans --dry-run"] {
+      expect run_command("strip {arguments}").exit_code == 2
+    }
+
+    expect run_command("strip lost.ans")
+      == CommandResult { exit_code: 3, stderr: "sauce: lost.ans: no such file or folder\n" }
+    expect saved() == lair() and read_file_bytes("lost.ans") is none
+  })
+}
+
+test "strip gives back the file that set first tagged" (pieces: List<Piece>, words: Words)
+    with scenarios {
+  original = pieces.map(piece => piece.text).join("")
+  additions = words.map(word => "--add-comment '{word.text}'").join(" ")
+  with_file(original, () => {
+    is_untagged = run_command("show a.ans").stdout.contains("no SAUCE record")
+    if not is_untagged { return }
+
+    expect run_command("set a.ans --title Oops {additions}") == CommandResult {}
+    expect run_command("strip a.ans") == CommandResult {}
+    expect saved() == original.bytes
+  })
+}
+
+test "strip takes turns with another command" with scenarios {
+  other = each("strip a.ans", Concurrent.show.arguments, Concurrent.comment.arguments)
+  with_file(lair(), () => check_concurrent("strip a.ans", other))
+}
+
+test "whatever fails, strip leaves the old file or the new one" with scenarios {
+  with_file(lair(), () => check_all_or_nothing("strip a.ans"))
+}
+
 // Runs a test's commands on a machine that has the sample pack.
 fn with_pack(scene: fn()) {
   scenarios.run(main, autostart: false, () => {

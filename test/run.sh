@@ -103,6 +103,14 @@ printf 'file,comments\nlarge.bin,"%s"\n' "$(seq -f '%064g' 255)" > large.csv
 expect_exit 0 "$PROGRAM" import large.csv
 cmp large.sound large.bin
 
+# Stripping it gives the original back, with its permissions and through a link too.
+cp large.sound stripped.bin
+chmod 640 stripped.bin
+ln -s stripped.bin stripped.link
+expect_exit 0 "$PROGRAM" strip stripped.link
+cmp large.original stripped.bin
+ls -l stripped.bin | grep -q '^-rw-r-----'
+
 # A large pack with the most comments goes through a sheet.
 head -c 100 large.bin > small.ans
 tail -c $((1 + 5 + 255 * 64 + 128)) large.bin >> small.ans
