@@ -50,7 +50,7 @@ When you import:
 - A cell that says what `export` would print now asks for nothing, even if `set` would refuse that text or file. Trailing spaces are ignored, and a valid date may be YYYY-MM-DD or CCYYMMDD.
 - Any other cell is stored by `set`'s rules. An empty one blanks the field or removes the comments.
 - A changed comments cell gives all the lines. A line that reads like an old one keeps that one's bytes: the one with its number if that matches, or else the first.
-- Names start from the current folder, and can lead to any file that you can write. So preview a sheet that came from someone else.
+- Names start from the current folder, and have to stay inside it. Subfolders, `./a.ans` and symbolic links that stay inside work, even if the link is absolute or has `..`. A name that's absolute or has `..` is always refused, and so is a link that leaves the folder, even if it comes back. Such a row gives code 3, even if it asks for nothing. So export from the pack's folder, or one above it, with relative names.
 
 Every row is checked before anything is saved. If any is refused, no file changes, each bad row's number, file and reason go to standard error, and the exit code is the highest of the rows'. These give code 2: a sheet that's empty or isn't UTF-8, broken quoting, an unknown or repeated column, no `file` column, a row with no name or the wrong number of cells, and two rows for one file.
 
@@ -86,13 +86,16 @@ A transfer such as XMODEM can leave padding after the record. A file is padded i
 
 That removes just the padding, and takes no other option. Anything else, such as a record that's cut short or has other bytes or more padding after it, counts as artwork, so `set` adds a new record after it.
 
+## What it can access
+`sauce` can only use the files that its command line names, wherever they are, and those in the current folder. No command follows a symbolic link from inside the current folder to outside it. That gives code 3, so name the link's target instead.
+
 ## Exit codes
 | Exit code | Meaning |
 |-|-|
 | 0 | Done. That includes showing a file with no record, and setting the credits of a damaged one. |
 | 1 | The file's count is damaged, its record is padded or has an unknown version, or a comment edit or `strip` would bury comments. Nothing was changed. |
 | 2 | The command or the sheet is wrong, or asks for something that doesn't fit. Nothing was changed. |
-| 3 | A file couldn't be read or saved. |
+| 3 | A file couldn't be read or saved, or a sheet's row leads outside the current folder. |
 | 101 | The output couldn't be written, or `sauce` has a bug. |
 
 ## What's proved, and what's tested

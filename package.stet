@@ -1,7 +1,6 @@
 stet 55 sha384:26ddffcae810c9e652173bd82c143449b901fbec22662ef3d37be99e9c436ea6b13803723d2f2c6d0cbd96cded67af8a
 
 // All that this program may access. If its code needs more, stet check says what to add.
-// A sheet names the files that import edits, and those can be wherever export found them.
+// The current folder is for the files that a sheet names.
 limits src/main.stet
-  may edit anything
-  only src/main may use system.any_path
+  may edit args, .

@@ -11,7 +11,7 @@ import ./options { BadOption, ImportOptions, RepairOptions, SetOptions }
 import ./report
 import ./revisions { BadCell, Summary }
 import ./rules
-import ./sheet { BadSheet, Row, RowProblem }
+import ./sheet { BadSheet, Outside, Row, RowProblem }
 
 // Shows and corrects the SAUCE credits of text art, and never changes the artwork.
 type Command =
@@ -138,7 +138,7 @@ fn refuse(exit_code: u8, subject: Str, reason: Str) -> u8 {
 // Runs an edit, says why if it's refused, and returns the exit code.
 fn attempt_edit(
   subject: Str,
-  work: fn() fails io.Error | UnknownVersion | Padded | Damage | HiddenComments | CommentError | NoRecord | BadCell | RowProblem,
+  work: fn() fails io.Error | UnknownVersion | Padded | Damage | HiddenComments | CommentError | NoRecord | BadCell | RowProblem | Outside,
 ) -> u8 fails io.Error {
   work() catch e {
     return match e {
@@ -162,6 +162,7 @@ fn attempt_edit(
       NoRecord(_) => refuse(exit_bad_command, subject, "there's no SAUCE record")
       BadCell(cell) => refuse(exit_bad_command, subject, report.bad_cell(cell))
       RowProblem(problem) => refuse(exit_bad_command, subject, report.row_problem(problem))
+      Outside(way) => complain(exit_file_error, subject, report.outside(way))
     }
   }
 
@@ -270,13 +271,21 @@ fn export_all(files: [cli.File]) -> u8 {
   exit_code
 }
 
-// A sheet may name any file that export could have been given.
-fn path_of(row: Row) -> Path { system.any_path(system.decode_file_name(row.name)) }
+// Finds a row's file in the current folder. The path has no links in it, and can't be led out of
+// the folder by one that's made later.
+fn path_of(row: Row) -> Path {
+  if row.name.starts_with("/") or row.name.split('/').has("..") { fail Outside.by_name }
+
+  name = system.decode_file_name(row.name)
+  file_details.resolve_inside(".", name, :follow) catch io.Error { reason: :denied, .. } {
+    fail Outside.by_link
+  }
+}
 
 // Runs a row's check or its save, says why if that fails, and returns the exit code.
 fn attempt_row(
   row: Row,
-  work: fn() fails io.Error | UnknownVersion | Padded | Damage | HiddenComments | CommentError | BadCell | RowProblem,
+  work: fn() fails io.Error | UnknownVersion | Padded | Damage | HiddenComments | CommentError | BadCell | RowProblem | Outside,
 ) -> u8 {
   subject = report.row_subject(row)
   attempt_edit(subject, work) catch e { report_file_error(io.Error { ..e, path: subject }) }
@@ -334,7 +343,7 @@ fn save_row(row: Row) -> Summary? {
 }
 
 // An earlier import may have stopped after it replaced this file and before that reached the disk.
-fn sync_row(row: Row) { io.sync_parent(file_details.resolve_link(path_of(row))) }
+fn sync_row(row: Row) { io.sync_parent(path_of(row)) }
 
 fn import_rows(rows: [Row], is_dry_run: Bool) -> u8 {
   claim if is_dry_run { io.update never called }

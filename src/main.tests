@@ -1122,12 +1122,40 @@ test "if any row is refused, each is reported and no file changes" with scenario
 }
 
 test "two rows for one file are refused, however it's spelled" with scenarios {
-  name = each("a.ans", "./a.ans", "sub/../a.ans", "/here/a.ans")
+  name = each("a.ans", "./a.ans", ".//a.ans", "././a.ans")
   with_pack(() => {
-    write_file("sub/b.ans", art)
     expect_import_refused("file,title\na.ans,Wyrm\n{name},Dragon\n", 2, [
       "row 3: {name}: not changed: row 2 is for the same file",
     ])
+  })
+}
+
+const outside_reason =
+  "the name is absolute or has \"..\", so it could lead outside the current folder"
+
+test "a name that's absolute or has .. is refused, even if it asks for nothing" with scenarios {
+  name = each("../job.sh", "gone/../../job.sh", "..", "/tmp/a.ans", "sub/../a.ans", "/here/a.ans")
+  text = each("file,title\nodd.ans,Wyrm\n{name},Hi\n", "file\nodd.ans\n{name}\n")
+  with_pack(() => {
+    for path in ["/job.sh", "/tmp/a.ans", "sub/b.ans"] { write_file(path, art) }
+    expect_import_refused(text, 3, ["row 3: {name}: {outside_reason}"])
+    expect read_file_bytes("/job.sh") == art.bytes and read_file_bytes("/tmp/a.ans") == art.bytes
+  })
+}
+
+test "a sheet reaches into a subfolder, wherever the sheet itself is" with scenarios {
+  contents = tagged_hello("\u{1a}", ["-= greets =-", "For The Lair"])
+  sheet_name = each("in.csv", "../in.csv", "/tmp/in.csv")
+  with_file(art, () => {
+    write_file("pack/a.ans", contents)
+    expect run_import("file,title\npack/a.ans,Wyrm\n../job.sh,Hi\n")
+      == CommandResult { exit_code: 3, stderr: "sauce: row 3: ../job.sh: {outside_reason}\n" }
+    expect read_file_bytes("pack/a.ans") == contents
+
+    write_file(sheet_name, "file,title\n./pack/a.ans,Wyrm\n")
+    expect run_command("import {sheet_name}") == CommandResult {
+      stdout: "./pack/a.ans: title: \"Dragon\" -> \"Wyrm\"\n1 changed, 0 unchanged\n",
+    }
   })
 }
 
@@ -1200,7 +1228,7 @@ test "import finds a file by the name that export gave it, and prints that safel
   (name, shown) = each(
     ("1,\r\n2.ans ", "1,\u{fffd}\u{fffd}2.ans "),
     ("'Tis.ans", "'Tis.ans"),
-    ("/tmp/a.ans", "/tmp/a.ans"),
+    ("sub/..a.ans", "sub/..a.ans"),
   )
 
   with_file(art, () => {
@@ -1329,6 +1357,42 @@ test "a file that's padded after its row's check gets no second record" with sce
     // The padding came before the check, before the save, or too late to matter.
     expect exit_codes.keys() == [1, 3, 0]
   })
+}
+
+test "a link that's planted during an import doesn't lead it outside" with scenarios {
+  is_folder = each(false, true)
+  with_file(art, () => {
+    host = scenarios.main_host()
+    write_file("/tmp/job.sh", art)
+    write_file("pack.csv", "file,title\nsub/job.sh,Hi\n")
+    var exit_codes = Set<Int>()
+    for operation in 1..=60 {
+      host.run_function(() => io.remove_tree("sub") catch e { panic("{e}") })
+      write_file("sub/job.sh", art)
+      (outcome, _) = sim.pause_at_file_operation(
+        operation,
+        1m,
+        () => run_command("import pack.csv"),
+        _ => host.run_function(() => plant_link(is_folder) catch e { panic("{e}") }),
+      )
+
+      exit_codes.add(outcome.exit_code)
+      expect read_file_bytes("/tmp/job.sh") == art.bytes
+    }
+
+    // The link came in time to be refused, or too late to matter.
+    expect exit_codes.keys() == [3, 0]
+  })
+}
+
+fn plant_link(is_folder: Bool) {
+  if is_folder {
+    io.remove_tree("sub")
+    file_details.make_symlink("../tmp", "sub")
+  } else {
+    io.remove("sub/job.sh")
+    file_details.make_symlink("../../tmp/job.sh", "sub/job.sh")
+  }
 }
 
 // Stored texts are drawn from these, which a sheet or `set` treats specially.

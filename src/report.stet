@@ -4,7 +4,7 @@ import ./edits { CommentError }
 import ./fields { Misfit }
 import ./layout { Damage, Field, Padded, UnknownVersion }
 import ./revisions { BadCell, Difference, Place }
-import ./sheet { BadSheet, Row, RowProblem }
+import ./sheet { BadSheet, Outside, Row, RowProblem }
 
 // Lists a record's credits, with a line for each.
 pub fn credits(record: [u8]) -> List<Text> {
@@ -128,6 +128,14 @@ pub fn row_problem(problem: RowProblem) -> Text {
       "the row has {found.with_noun("cell", "cells")}, and the header has {expected}"
     }
     :same_file(number) => "row {number} is for the same file"
+  }
+}
+
+pub fn outside(way: Outside) -> Text {
+  match way {
+    :by_name => "the name is absolute or has \"..\", so it could lead outside the current folder"
+    // The library fails in the same way for such a link and for a folder that can't be entered.
+    :by_link => "a link leads outside the current folder, or access is denied"
   }
 }
 

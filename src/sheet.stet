@@ -67,6 +67,9 @@ pub fn Cells.credit(self, field: Field) -> Text? {
 
 pub type RowProblem = no_name | cell_count(found: Size, expected: Size) | same_file(row: Size)
 
+// How a row could lead out of the current folder.
+pub type Outside = by_name | by_link
+
 // The number is the one that a spreadsheet shows beside the row.
 pub data Row { number: Size, name: Text, cells: Cells, problem: RowProblem? }
 
