@@ -99,7 +99,7 @@ That removes just the padding, and takes no other option. Anything else, such as
 | 101 | The output couldn't be written, or `sauce` has a bug. |
 
 ## What's proved, and what's tested
-Proved, for every file, of the bytes that an edit or a repair works out:
+Proved, for every file, of the bytes that an edit by `set` or a repair works out:
 - The artwork is kept byte for byte. The artwork is all that comes before the comment block, or before the record if the count is 0 or damaged, or the whole file if there's no record. Padding isn't artwork.
 - If the record's file size is right, no run of edits and repairs without `--fix-size` costs any artwork, whatever the count says. The artwork has to be followed by an end-of-file mark, a comment block or the record. A record that `sauce` adds has the right size, for artwork under 4 GiB.
 - If the artwork is followed by an end-of-file mark, and then by the comments or the record, that holds with a wrong size too, unless the size points at a COMNT in the artwork, or at a mark just before one.
@@ -113,6 +113,12 @@ Proved, for every file, of the bytes that an edit or a repair works out:
 - No repair changes a byte before the record. A count repair changes only the count, and with `--fix-size` the size, and leaves the file sound.
 - `--fix-size` stores the size given above, whatever the old one was. With the true count, it makes a file whose size and count are both right, if the artwork is under 4 GiB and there's some artwork or a mark.
 
+Proved, for every file, of the bytes that `strip` works out:
+- If `set` gave a file its first record, stripping that gives back the original, whatever it holds and however large it is.
+- They're the file without its record, its comments and one last 0x1A before them, unless the record's file size counts that byte.
+- It's refused just if there's no version 00 record at the file's very end, or the count is damaged or hides comments.
+- It costs no artwork, whatever the count says, if the size is right or there's an end-of-file mark, on the same terms as above. If the size and the count are both right, and there's some artwork or a mark, just the artwork is left.
+
 Proved of a sheet's row, for every file:
 - Its edit is worked out as `set`'s is, so all that's said above about the artwork and the single record holds for it.
 - Cells that hold the file's own texts ask for nothing, and aren't refused. A `'` that `export` adds is dropped again.
@@ -120,7 +126,7 @@ Proved of a sheet's row, for every file:
 - The changes that are worked out for printing are just the credits and comment numbers that read differently in the new bytes, each with its old and new text. Reading a file's texts is only tested.
 
 Proved of the commands:
-- `set` and `repair` save just those bytes, in one update of the file that was named, and report success just if that update succeeded.
+- `set`, `repair` and `strip` save just those bytes, in one update of the file that was named, and report success just if that update succeeded.
 - `import` updates no file in a dry run, or until every row has passed its check. If a row is refused, it updates nothing, prints no change and reports failure. It only saves rows that ask for something, each with the bytes that its cells give, and stops with code 3 at a failed save.
 - Nothing else writes a file.
 - The status that `export` works out for a file is the right one, and it gives the file the same code as `show`.

@@ -160,6 +160,11 @@ fn trim_padding(file: [u8]) -> List<u8> {
 
 // Removes the record, its comments and the end-of-file mark before them.
 pub fn strip(file: [u8]) -> List<u8> {
+  claim succeeds
+    == (rules.has_record(file) and not rules.is_damaged(file) and not rules.hides_comments(file))
+  claim (fails NoRecord) == not (rules.has_sauce_id(file) or rules.is_padded(file))
+  claim if succeeds { result == file[..rules.unmarked_size(file)] }
+
   if layout.find_record(file) is none { fail NoRecord {} }
   refuse_hidden_comments(file)
   copy layout.artwork(file)

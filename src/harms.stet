@@ -64,17 +64,21 @@ spec fn points_at_marker(artwork: [u8], size: Int) -> Bool {
       or (size > 0 and artwork[size..].starts_with("COMNT")))
 }
 
-pub proof fn no_edit_costs_marked_artwork(file: [u8], artwork: [u8], changes: Changes) {
+proof fn count_stops_short_of_mark(file: [u8], artwork: [u8]) {
   require marks_end_of(file, artwork)
-  claim if edits.apply(file, changes) returns edited { marks_end_of(edited, artwork) }
+  claim rules.artwork_size(file) > artwork.size
 
-  // A count that isn't damaged stops short of the mark.
   start = rules.artwork_size(file)
   if start + 5 <= artwork.size < file.size - 129 {
     prove appears_at(file[start + 5..file.size - 128], "\u{1a}COMNT", artwork.size - start - 5)
   }
+}
 
-  prove start > artwork.size
+pub proof fn no_edit_costs_marked_artwork(file: [u8], artwork: [u8], changes: Changes) {
+  require marks_end_of(file, artwork)
+  claim if edits.apply(file, changes) returns edited { marks_end_of(edited, artwork) }
+
+  count_stops_short_of_mark(file, artwork)
   if edits.apply(file, changes) returns edited {
     prove rules.stated_size(edited) == rules.stated_size(file)
     prove edited.starts_with(artwork)
@@ -178,6 +182,33 @@ pub proof fn repair_keeps_all_before_record(file: [u8], wanted: Repair) {
       and file.starts_with(repaired[..repaired.size - 128])
       and (repaired.size == file.size or pads(file, repaired))
   }
+}
+
+// Whatever the original holds, and whatever it was first tagged with, it comes back.
+pub proof fn strip_undoes_first_edit(original: [u8], changes: Changes) {
+  require not rules.has_record(original)
+  claim if edits.apply(original, changes) returns tagged {
+    edits.strip(tagged) returns stripped and stripped == original
+  }
+}
+
+pub proof fn strip_costs_no_artwork(file: [u8], artwork: [u8]) {
+  require wraps(file, artwork)
+  claim if edits.strip(file) returns stripped { stripped.starts_with(artwork) }
+}
+
+pub proof fn strip_costs_no_marked_artwork(file: [u8], artwork: [u8]) {
+  require marks_end_of(file, artwork)
+  claim if edits.strip(file) returns stripped { stripped.starts_with(artwork) }
+
+  count_stops_short_of_mark(file, artwork)
+}
+
+// A file whose size and count are both right is never refused, and keeps none of its metadata.
+pub proof fn strip_leaves_just_artwork(file: [u8], artwork: [u8]) {
+  require wraps(file, artwork), has_true_count(file, artwork)
+  require not artwork.is_empty() or file[0] == 0x1a
+  claim edits.strip(file) returns stripped and stripped == artwork
 }
 
 // From the options to the edited bytes, no text is cut, dropped or put in another's place.

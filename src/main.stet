@@ -239,7 +239,13 @@ fn repair(file: cli.File, wanted: RepairOptions) -> u8 {
 }
 
 fn strip(file: cli.File) -> u8 {
+  claim io.update.calls.size <= 1
+  claim before io.update(path, _, _, _) { path == file.path() }
+  claim (result == 0) == (io.update returned _)
+
   attempt_edit(file.text(), () => io.update(file.path(), contents => {
+    claim if succeeds { contents is some(before) and result == edits.strip(before) }
+
     edits.strip(contents else fail io.error(file.path(), :missing))
   })) catch e {
     report_file_error(e)

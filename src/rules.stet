@@ -133,6 +133,12 @@ pub spec fn artwork_size(file: [u8]) -> Int {
   if is_damaged(file) { file.size - 128 } else { step_back(file, count(file)) }
 }
 
+// The same without the end-of-file mark. There's none if the record's file size counts every byte.
+pub spec fn unmarked_size(file: [u8]) -> Int {
+  size = artwork_size(file)
+  if stated_size(file) == size { size } else { size_before(file, count(file)) }
+}
+
 pub spec fn keeps_artwork(before: [u8], after: [u8]) -> Bool {
   size = artwork_size(before)
   0 <= size <= after.size and after[..size] == before[..size]
