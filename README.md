@@ -128,6 +128,7 @@ Proved of a sheet's row, for every file:
 Proved of the commands:
 - `set`, `repair` and `strip` save just those bytes, in one update of the file that was named, and report success just if that update succeeded.
 - `import` updates no file in a dry run, or until every row has passed its check. If a row is refused, it updates nothing, prints no change and reports failure. It only saves rows that ask for something, each with the bytes that its cells give, and stops with code 3 at a failed save.
+- `import` only updates a path that the standard library's `resolve_inside` gave it for the current folder. That such a path can't lead outside, even by a link that's made during the import, is only tested.
 - Nothing else writes a file.
 - The status that `export` works out for a file is the right one, and it gives the file the same code as `show`.
 - `show` gives code 1 to a file that it has read just if its count is damaged, it's padded or its version is unknown. It words a note about hidden comments for just the files whose comment edits are refused over them.
@@ -139,4 +140,4 @@ Where the proofs stop:
 - The proofs start at the parsed command line or sheet, and end at the standard library's `io.update`. They cover calls that return, and so not running out of memory.
 - They take the code page's table as given. It's tested against the published one, for every character.
 
-Only tested: parsing the command line, writing and reading CSV, finding the file that a row names, noticing two rows for one file, refusing a `set` that asks for nothing, which dates exist, all that's printed, the counts and repairs that messages suggest, the program's final exit code, that a second import finishes an interrupted one, and that a save happens completely or not at all. Saving is tested with simulated kills, power cuts, disk failures and two commands at once. On a disk with no journal, such as FAT or exFAT, a power cut during a save can lose the file.
+Only tested: parsing the command line, writing and reading CSV, finding the file that a row names, refusing one outside the current folder, noticing two rows for one file, refusing a `set` that asks for nothing, which dates exist, all that's printed, the counts and repairs that messages suggest, the program's final exit code, that a second import finishes an interrupted one, and that a save happens completely or not at all. Saving is tested with simulated kills, power cuts, disk failures and two commands at once. On a disk with no journal, such as FAT or exFAT, a power cut during a save can lose the file.

@@ -354,6 +354,13 @@ fn sync_row(row: Row) { io.sync_parent(path_of(row)) }
 fn import_rows(rows: [Row], is_dry_run: Bool) -> u8 {
   claim if is_dry_run { io.update never called }
 
+  // Every path that's saved is one that the library confined to the current folder.
+  claim before io.update(path, _, _, _) {
+    any file_details.resolve_inside(folder, _, _) returned inside {
+      folder.bytes == ".".bytes and inside == path
+    }
+  }
+
   // Nothing is saved or printed until every row has passed its check.
   claim before io.update(_, _, _, _) {
     every each in rows { check_row(row: each) returned _ }
