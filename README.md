@@ -99,45 +99,55 @@ That removes just the padding, and takes no other option. Anything else, such as
 | 101 | The output couldn't be written, or `sauce` has a bug. |
 
 ## What's proved, and what's tested
-Proved, for every file, of the bytes that an edit by `set` or a repair works out:
-- The artwork is kept byte for byte. The artwork is all that comes before the comment block, or before the record if the count is 0 or damaged, or the whole file if there's no record. Padding isn't artwork.
-- If the record's file size is right, no run of edits and repairs without `--fix-size` costs any artwork, whatever the count says. The artwork has to be followed by an end-of-file mark, a comment block or the record. A record that `sauce` adds has the right size, for artwork under 4 GiB.
-- If the artwork is followed by an end-of-file mark, and then by the comments or the record, that holds with a wrong size too, unless the size points at a COMNT in the artwork, or at a mark just before one.
+Here a *mark* is the end-of-file mark, 0x1A. The *size* is the file size in the record, and it's *right* if it's the artwork's own length, which has to be under 4 GiB. A *good file* has a right size, a right count, and some artwork or a mark.
+
+Proved of the bytes that `set` and `repair` work out, for every file:
+- All that comes before the comments is kept byte for byte. If the count is 0 or damaged, that's all before the record, and if there's no record, it's the whole file.
+- If the size is right, no run of edits and repairs without `--fix-size` costs any artwork, whatever the count says. The artwork has to be followed by a mark, the comments or the record. A record that `sauce` adds to artwork under 4 GiB has the right size.
+- That holds with a wrong size too, if the artwork is followed by a mark and then the comments or the record. The exception is a size that points at the letters COMNT in the artwork, or at a 0x1A just before them.
 - After the artwork come one record and the comments that it counts. A record is only added to a file that has none, and is blank but for the size and what you typed.
-- Comment edits are refused if the count is damaged, or if it's 0 and another count would fit. So real comments behind a count of 0 are never buried, if the size is right and there's some artwork or an end-of-file mark.
-- A file whose size and count are both right is never called damaged or refused over hidden comments, as long as it has some artwork or a mark. A right size is the artwork's own, so this is for artwork under 4 GiB.
-- A sound file is still sound after an edit. That's checked on every comment edit, which is refused if a wrong file size would make the new comments look like artwork.
-- Otherwise `set` only refuses to work out an edit for text that doesn't fit, a bad date, an unknown version, padding, a line number that doesn't exist or more than 255 comments.
+- Comment edits are refused if the count is damaged, or if it's 0 and another count would fit. So if an otherwise good file has comments behind a count of 0, they're never buried.
+- A good file is never called damaged, or refused over its size or over hidden comments.
+- No edit turns an undamaged file into a damaged one. That's checked on every comment edit, which is refused if a wrong size would make the new comments look like artwork.
+- Otherwise an edit is only refused for text that doesn't fit, a bad date, an unknown version, padding, a line number that doesn't exist or more than 255 comments.
 - Each option's text is stored whole, in its own field or line, and none is dropped. The other comment lines and the rest of the record, including the type-specific fields and the font, keep their bytes.
 - A padded file never gets a second record. It can always be trimmed, which removes only padding, and no other file can.
-- No repair changes a byte before the record. A count repair changes only the count, and with `--fix-size` the size, and leaves the file sound.
-- `--fix-size` stores the size given above, whatever the old one was. With the true count, it makes a file whose size and count are both right, if the artwork is under 4 GiB and there's some artwork or a mark.
+- No repair changes a byte before the record. A count repair changes only the count, and with `--fix-size` the size, and leaves the file undamaged.
+- `--fix-size` stores the size given under "A wrong file size", whatever the old one was. With the true count and artwork under 4 GiB, that makes a good file, unless there's no mark and the artwork is empty or itself ends with 0x1A.
 
-Proved, for every file, of the bytes that `strip` works out:
-- If `set` gave a file its first record, stripping that gives back the original, whatever it holds and however large it is.
-- They're the file without its record, its comments and one last 0x1A before them, unless the record's file size counts that byte.
-- It's refused just if there's no version 00 record at the file's very end, or the count is damaged or hides comments.
-- It costs no artwork, whatever the count says, if the size is right or there's an end-of-file mark, on the same terms as above. If the size and the count are both right, and there's some artwork or a mark, just the artwork is left.
+Proved of the bytes that `strip` works out, for every file:
+- If `set` gave a file its first record, stripping it straight afterward gives back the original, whatever it holds and however large it is.
+- It removes just the record, its comments and one 0x1A before them. That byte stays if the size counts it.
+- It's refused if there's no version 00 record at the file's very end, or the count is damaged or hides comments, and never otherwise.
+- It costs no artwork, whatever the count says, if the size is right or there's a mark, on the same terms as an edit. Of a good file, it leaves exactly the artwork.
 
 Proved of a sheet's row, for every file:
 - Its edit is worked out as `set`'s is, so all that's said above about the artwork and the single record holds for it.
-- Cells that hold the file's own texts ask for nothing, and aren't refused. A `'` that `export` adds is dropped again.
-- A credit or the comments only change if their own cell differs. What's stored is then the cell's whole text, or for a comment an old line that reads the same. Splitting a cell into lines and dropping trailing spaces are only tested, and so are which old line is kept and that no changed cell is overlooked.
-- The changes that are worked out for printing are just the credits and comment numbers that read differently in the new bytes, each with its old and new text. Reading a file's texts is only tested.
+- Cells that hold the file's present texts ask for nothing, and aren't refused. A `'` that `export` adds is dropped again.
+- A credit or the comments only change if their own cell differs. What's stored is then the cell's whole text, or for a comment an old line that reads the same.
+- Its list of changes has exactly the credits and comment lines that read differently afterward, each with its old and new text.
 
 Proved of the commands:
-- `set`, `repair` and `strip` save just those bytes, in one update of the file that was named, and report success just if that update succeeded.
-- `import` updates no file in a dry run, or until every row has passed its check. If a row is refused, it updates nothing, prints no change and reports failure. It only saves rows that ask for something, each with the bytes that its cells give, and stops with code 3 at a failed save.
-- `import` only updates a path that the standard library's `resolve_inside` gave it for the current folder. That such a path can't lead outside, even by a link that's made during the import, is only tested.
+- `set`, `repair` and `strip` save just the bytes above, in one save of the file that you named, and report success exactly when that save succeeded.
+- `import` saves nothing in a dry run, or until every row has passed its check. If a row fails that check, it prints no change and reports failure. It only saves rows that ask for something, each with the bytes that its cells give, and stops with code 3 at a failed save.
+- No sheet may change a file outside the current folder. The proved part is that `import` only saves to paths that Stet's library has found to be inside it. That those can't lead outside, even by a link that's made during the import, is only tested.
 - Nothing else writes a file.
-- The status that `export` works out for a file is the right one, and it gives the file the same code as `show`.
-- `show` gives code 1 to a file that it has read just if its count is damaged, it's padded or its version is unknown. It words a note about hidden comments for just the files whose comment edits are refused over them.
+- Once they've read a file, `show` and `export` give it code 1 if its count is damaged, it's padded or its version is unknown, and otherwise 0. `export` works out the right status, and `show` has a note for exactly the files whose comment edits are refused over hidden comments.
 
 Where the proofs stop:
-- The two promises about a run of edits and repairs leave out `--fix-size`. After it, they hold for the artwork that you named.
-- If a corrupt count lands on the letters COMNT in the artwork, and the file size is wrong too, the end-of-file mark is the only clue. If it's missing, or the size agrees with the corrupt count, a comment edit takes the rest of the artwork for comments. A good file can have the very same bytes.
-- If a count of 0 hides comments and the size counts them too, the file has the same bytes as a good one. There's no note, and they're artwork until you repair the count with `--fix-size`.
-- The proofs start at the parsed command line or sheet, and end at the standard library's `io.update`. They cover calls that return, and so not running out of memory.
+- A sheet is compared with the files as they are now, so an older sheet undoes later edits. It also removes comments that a repair has since recovered, because their cell was exported empty. Export again after a `set` or a repair.
+- If a corrupt count lands on the letters COMNT in the artwork, and the size is wrong too, the mark is the only clue. If it's missing, or the size agrees with the corrupt count, a comment edit or `strip` takes the rest of the artwork for comments. A good file can have the very same bytes.
+- If artwork ends with a 0x1A of its own and has no mark, only a right size protects that byte. With a wrong size, or after `--fix-size`, `strip` removes it.
+- `--fix-size` takes your word on where the artwork ends. After it, the promises are about the artwork that you named.
+- If a count of 0 hides comments and the size counts them too, the file has the same bytes as a good one. There's no note, and they're artwork, which `strip` leaves, until you repair the count with `--fix-size`.
+- A record that's cut short, or is followed by anything but padding, counts as artwork. Such a file does get a second record.
+- The proofs start once the command line or the sheet has been parsed, and end where Stet's library saves the file. They don't cover running out of memory.
 - They take the code page's table as given. It's tested against the published one, for every character.
 
-Only tested: parsing the command line, writing and reading CSV, finding the file that a row names, refusing one outside the current folder, noticing two rows for one file, refusing a `set` that asks for nothing, which dates exist, all that's printed, the counts and repairs that messages suggest, the program's final exit code, that a second import finishes an interrupted one, and that a save happens completely or not at all. Saving is tested with simulated kills, power cuts, disk failures and two commands at once. On a disk with no journal, such as FAT or exFAT, a power cut during a save can lose the file.
+Only tested:
+- Parsing the command line, refusing a `set` that asks for nothing, and which dates exist.
+- Reading a file's texts, writing and reading CSV, splitting a cell into lines, dropping trailing spaces, and which old comment line is kept.
+- Finding the file that a row names, refusing one outside the current folder, and noticing two rows for one file.
+- That `import` saves every changed cell, that its preview matches what it then does, and that a second import finishes an interrupted one.
+- All that's printed, including the counts and repairs that messages suggest, and the program's final exit code.
+- That a save happens completely or not at all. That's tested with simulated kills, power cuts, disk failures and two commands at once. On a disk with no journal, such as FAT or exFAT, a power cut during a save can lose the file.
