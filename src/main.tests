@@ -1113,6 +1113,58 @@ fn expect_import_refused(text: [u8], exit_code: Int, messages: [Str]) {
   }
 }
 
+test "a sheet keeps the comments that a repair has recovered since its export" with scenarios {
+  with_pack(() => {
+    write_file("pad.ans", concat([lair(), [0x1a; 40]]))
+    exported = run_command("export bad.ans zero.ans pad.ans").stdout
+    for repair in [
+      "bad.ans --comment-count 1",
+      "zero.ans --comment-count 1",
+      "pad.ans --trim-padding",
+    ] {
+      expect run_command("repair {repair}") == CommandResult {}
+    }
+
+    for flags in ["--dry-run", ""] {
+      expect run_import(exported.replace("damaged,Dragon", "damaged,Wyrm"), flags)
+        == CommandResult {
+          stdout: "bad.ans: title: \"Dragon\" -> \"Wyrm\"\n1 changed, 2 unchanged\n",
+        }
+    }
+
+    expect read_file_bytes("bad.ans") == Sample { title: "Wyrm", count: 1 }.file(["Lost"])
+    expect read_file_bytes("zero.ans") == Sample { count: 1 }.file(["Hidden"])
+    expect read_file_bytes("pad.ans") == lair()
+  })
+}
+
+test "a row that left out its file's comments can't change them" with scenarios {
+  status = each("damaged", "hidden comments", "padded")
+  name = each("a.ans", "odd.ans")  // The second has one comment, which is empty.
+  text = "file,status,comments\nplain.txt,damaged,Found\n{name},{status},Found\n"
+  with_pack(() => expect_import_refused(text, 2, [
+    "row 3: {name}: not changed: the file has comments that this row's export left out, so export again",
+  ]))
+}
+
+test "such a row may give a file its first comments, and an ok row may remove them" with scenarios {
+  with_file(lair(), () => {
+    write_file("none.ans", Sample {}.file())
+    write_file("pad.ans", Sample { count: 1 }.file(["hi"]))
+    text = "file,status,comments\nnone.ans,damaged,Found\na.ans,ok,\npad.ans,padded,hi\n"
+    expect run_import(text) == CommandResult {
+      stdout: """
+        none.ans: comment 1: none -> "Found"
+        a.ans: comment 1: "Drawn for the Lair" -> none
+        2 changed, 1 unchanged
+
+        """,
+    }
+
+    expect run_import(text) == CommandResult { stdout: "0 changed, 3 unchanged\n" }
+  })
+}
+
 test "if any row is refused, each is reported and no file changes" with scenarios {
   text = "file,author,comments\na.ans,Bob,\nodd.ans,{"x".repeat(21)},\nbad.ans,Ann,Found\n"
   with_pack(() => expect_import_refused(text, 2, [
