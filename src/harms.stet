@@ -3,7 +3,9 @@ import ./edits { Changes, CommentChanges, CommentError, HiddenComments, Repair }
 import ./fields
 import ./layout { Field }
 import ./options { SetOptions }
+import ./revisions
 import ./rules
+import ./sheet { Cells }
 
 // The claims in edits.stet take the program's word for which counts are damaged. These start from
 // the true artwork, and let the count be anything.
@@ -209,6 +211,19 @@ pub proof fn strip_leaves_just_artwork(file: [u8], artwork: [u8]) {
   require wraps(file, artwork), has_true_count(file, artwork)
   require not artwork.is_empty() or file[0] == 0x1a
   claim edits.strip(file) returns stripped and stripped == artwork
+}
+
+// The row's export left out the file's comments. Whatever has become of the file since, and whatever
+// the row says, any comments that it has stay as they are.
+pub proof fn no_row_costs_unseen_comments(file: [u8], cells: Cells) {
+  require cells.status is some(:damaged | :hidden_comments | :padded)
+  require rules.count(file) > 0 or rules.hides_comments(file)
+  claim if revisions.revise(file, cells) returns some(revision) {
+    after = revision.contents
+    after.size == file.size
+      and after[..file.size - 128] == file[..file.size - 128]
+      and rules.count(after) == rules.count(file)
+  }
 }
 
 // From the options to the edited bytes, no text is cut, dropped or put in another's place.

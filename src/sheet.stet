@@ -1,7 +1,7 @@
 // The CSV that export writes and import reads.
 import csv
 import ./layout { Field }
-import ./listing { Listing }
+import ./listing { Listing, Status }
 
 type Column = file | status | title | author | group | date | comments
 
@@ -49,6 +49,7 @@ fn quoted(text: Str) -> Text {
 
 // A row's texts. One is none if the sheet has no such column.
 pub data Cells {
+  status: Status? = none,  // This is also none if the text isn't one of export's.
   title: Text? = none,
   author: Text? = none,
   group: Text? = none,
@@ -116,6 +117,7 @@ fn read_header(names: [Text]) -> List<Column> {
 fn read_row(number: Size, columns: [Column], texts: [Text]) -> Row {
   name = text_in(:file, columns, texts) else ""
   cells = Cells {
+    status: read_status(text_in(:status, columns, texts) else ""),
     title: text_in(:title, columns, texts),
     author: text_in(:author, columns, texts),
     group: text_in(:group, columns, texts),
@@ -132,6 +134,10 @@ fn read_row(number: Size, columns: [Column], texts: [Text]) -> Row {
   }
 
   Row { number, name, cells, problem }
+}
+
+fn read_status(text: Str) -> Status? {
+  Status.all.first_where(status => status.label == text.trim_end_chars(" "))
 }
 
 fn text_in(column: Column, columns: [Column], texts: [Text]) -> Text? {

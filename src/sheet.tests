@@ -31,6 +31,16 @@ test unguarded {
   "007"   => "007"
 }
 
+test read_status {
+  "damaged"         => :damaged
+  "hidden comments" => :hidden_comments
+  "padded  "        => :padded
+  "ok"              => :ok
+  "hidden_comments" => none
+  "was damaged"     => none
+  ""                => none
+}
+
 test "columns come in any order, and only the file's is needed" {
   mark = each("", "\u{feff}")
   line_end = each("\n", "\r\n")
