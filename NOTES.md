@@ -20,6 +20,7 @@
 13. If `set` gave a file its first record, `strip` gives me back the original, byte for byte.
 14. No sheet changes a file outside the current folder.
 15. Only `strip` removes a record.
+16. A row whose status is `damaged`, `hidden comments` or `padded` never removes or replaces a comment.
 
 ## Other rules
 - Only the last 128 bytes, or the last before any padding, can be the record. An older record further up counts as artwork.
@@ -41,12 +42,12 @@
 - An edit reads the whole file, needs about three times its size in memory, and replaces it with a new one. That keeps its permissions and follows a symbolic link, but changes its modification time and leaves other hard links with the old bytes. If it's killed, it may leave a hidden copy beside the file, which the next edit removes.
 - `strip` removes one record a run. If an older one is then at the file's end, that's the file's record.
 - `export` prints a file's name exactly, even if it has control codes, so that `import` can find it. `import` takes a name exactly too, with any trailing spaces or CRLF, and prints it as `show` does.
-- A row's number is the one that a spreadsheet shows, so it counts skipped rows, even above the header, and not the line breaks in a cell. Column names have to match exactly.
+- A row's number is the one that a spreadsheet shows, so it counts skipped rows, even above the header, and not the line breaks in a cell. Column names have to match exactly, and so does a status, but for trailing spaces.
 - A sheet with only a header changes nothing and exits with 0. If its encoding, quoting or header is wrong, only that is reported, and no row is checked.
 - Two names are one file if they lead to the same one, by a symbolic or a hard link too. The later row is the one that's refused.
 - A row's file has to be readable even if the row asks for nothing. A folder, a pipe or a device isn't.
 - A row behind a folder that I may not enter gets the same message as one whose link leads outside. So does every row if the current folder is `/`, `/dev` or in `/proc`.
-- A comments cell that ends with a line break has an empty last line. A file whose only comment is empty exports an empty cell, so it takes `set --clear-comments` to remove that.
+- A comments cell that ends with a line break has an empty last line. A file whose only comment is empty exports an empty cell, so it takes `set --clear-comments` to remove that. It counts as a comment for rule 16.
 - `import` warns of each file that it changes and that's still damaged, as `set` does, and so does `--dry-run`.
 - Each file is saved whole, but a pack isn't saved in one step. A failed save prints no total, and `--dry-run` can't foresee one. If the disk fails just after a file is replaced, that file has changed though it isn't printed.
 - `import` syncs the folder of a file with nothing asked, so that a second run makes an interrupted save last. If the disk fails there, that's a failed save.

@@ -46,9 +46,10 @@ Both imports print each change and a total of files, but `--dry-run` writes noth
 The columns are `file,status,title,author,group,date,comments`. The status is `ok`, `no record`, `damaged`, `hidden comments`, `padded` or `unknown version`. The texts are those that `show` prints, with all the comment lines in one cell. A cell that starts with a digit or one of `=+-@'` gets a `'` in front, so that a spreadsheet leaves it alone, and `import` drops that again. `export` exits as `show` does. A file that's unreadable, or whose name isn't UTF-8, gets a message, no row and code 3.
 
 When you import:
-- Columns come in any order, and only `file` is needed. `status` and empty rows are ignored, and a missing column changes nothing.
+- Columns come in any order, and only `file` is needed. Empty rows are ignored, and a missing column changes nothing.
 - A cell that says what `export` would print now asks for nothing, even if `set` would refuse that text or file. Trailing spaces are ignored, and a valid date may be YYYY-MM-DD or CCYYMMDD.
 - Any other cell is stored by `set`'s rules. An empty one blanks the field or removes the comments.
+- If a row's status is `damaged`, `hidden comments` or `padded`, its export left the comments out, so an empty comments cell asks for nothing. If the file now shows comments, as after a repair, a cell that would change them is refused with code 2, and you have to export again. Any other status is ignored.
 - A changed comments cell gives all the lines. A line that reads like an old one keeps that one's bytes: the one with its number if that matches, or else the first.
 - Names start from the current folder, and have to stay inside it. Subfolders, `./a.ans` and symbolic links that stay inside work, even if the link is absolute or has `..`. A name that's absolute or has `..` is always refused, and so is a link that leaves the folder, even if it comes back. Such a row gives code 3, even if it asks for nothing. So export from the pack's folder, or one above it, with relative names.
 
@@ -125,6 +126,7 @@ Proved of a sheet's row, for every file:
 - Its edit is worked out as `set`'s is, so all that's said above about the artwork and the single record holds for it.
 - Cells that hold the file's present texts ask for nothing, and aren't refused. A `'` that `export` adds is dropped again.
 - A credit or the comments only change if their own cell differs. What's stored is then the cell's whole text, or for a comment an old line that reads the same.
+- If its status is `damaged`, `hidden comments` or `padded`, any comments that the file has keep their bytes, even hidden ones.
 - Its list of changes has exactly the credits and comment lines that read differently afterward, each with its old and new text.
 
 Proved of the commands:
@@ -135,7 +137,7 @@ Proved of the commands:
 - Once they've read a file, `show` and `export` give it code 1 if its count is damaged, it's padded or its version is unknown, and otherwise 0. `export` works out the right status, and `show` has a note for exactly the files whose comment edits are refused over hidden comments.
 
 Where the proofs stop:
-- A sheet is compared with the files as they are now, so an older sheet undoes later edits. It also removes comments that a repair has since recovered, because their cell was exported empty. Export again after a `set` or a repair.
+- A sheet is compared with the files as they are now, so an older sheet undoes later edits. Only a row's status protects comments that a repair has since recovered, so keep that column, or export again after a `set` or a repair.
 - If a corrupt count lands on the letters COMNT in the artwork, and the size is wrong too, the mark is the only clue. If it's missing, or the size agrees with the corrupt count, a comment edit or `strip` takes the rest of the artwork for comments. A good file can have the very same bytes.
 - If artwork ends with a 0x1A of its own and has no mark, only a right size protects that byte. With a wrong size, or after `--fix-size`, `strip` removes it.
 - `--fix-size` takes your word on where the artwork ends. After it, the promises are about the artwork that you named.
@@ -146,7 +148,7 @@ Where the proofs stop:
 
 Only tested:
 - Parsing the command line, refusing a `set` that asks for nothing, and which dates exist.
-- Reading a file's texts, writing and reading CSV, splitting a cell into lines, dropping trailing spaces, and which old comment line is kept.
+- Reading a file's texts, writing and reading CSV, recognizing a row's status, splitting a cell into lines, dropping trailing spaces, and which old comment line is kept.
 - Finding the file that a row names, refusing one outside the current folder, and noticing two rows for one file.
 - That `import` saves every changed cell, that its preview matches what it then does, and that a second import finishes an interrupted one.
 - All that's printed, including the counts and repairs that messages suggest, and the program's final exit code.

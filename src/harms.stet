@@ -213,8 +213,8 @@ pub proof fn strip_leaves_just_artwork(file: [u8], artwork: [u8]) {
   claim edits.strip(file) returns stripped and stripped == artwork
 }
 
-// The row's export left out the file's comments. Whatever has become of the file since, and whatever
-// the row says, any comments that it has stay as they are.
+// The row's export left out the file's comments. Whatever has become of the file since, and
+// whatever the row says, any comments that it has stay as they are.
 pub proof fn no_row_costs_unseen_comments(file: [u8], cells: Cells) {
   require cells.status is some(:damaged | :hidden_comments | :padded)
   require rules.count(file) > 0 or rules.hides_comments(file)

@@ -20,6 +20,7 @@ pub fn Listing.of(file: [u8]) -> Listing {
   claim result.status == status_by_rules(file)
   claim result.status.is_bad
     == (rules.is_damaged(file) or rules.has_other_version(file) or rules.is_padded(file))
+  claim result.lines.is_empty() == (rules.count(file) == 0 or rules.is_damaged(file))
 
   found = layout.find_record(file) catch e {
     return match e {

@@ -128,6 +128,7 @@ pub fn row_problem(problem: RowProblem) -> Text {
       "the row has {found.with_noun("cell", "cells")}, and the header has {expected}"
     }
     :same_file(number) => "row {number} is for the same file"
+    :unseen_comments => "the file has comments that this row's export left out, so export again"
   }
 }
 

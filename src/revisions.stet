@@ -5,7 +5,7 @@ import ./layout { Damage, Field }
 import ./listing { Listing }
 import ./options
 import ./rules
-import ./sheet { Cells }
+import ./sheet { Cells, RowProblem }
 
 // Comments are numbered from 1.
 pub type Place = credit(Field) | comment(number: Int)
@@ -82,10 +82,15 @@ fn asked_changes(listed: Listing, cells: Cells) -> Changes {
 
   claim if succeeds {
     if cells.comments is some(text) {
-      asked_comments(listed, text) returns asked and result.comments == asked
+      asked_comments(listed, text, cells.left_out_comments()) returns asked
+        and result.comments == asked
     } else {
       result.comments == CommentChanges {}
     }
+  }
+
+  claim if succeeds and cells.left_out_comments() and not listed.lines.is_empty() {
+    result.comments == CommentChanges {}
   }
 
   var credits = List<Credit>()
@@ -95,7 +100,7 @@ fn asked_changes(listed: Listing, cells: Cells) -> Changes {
   }
 
   cell = cells.comments else return Changes { credits }
-  Changes { credits, comments: asked_comments(listed, cell) }
+  Changes { credits, comments: asked_comments(listed, cell, cells.left_out_comments()) }
 }
 
 fn asked_credit(field: Field, shown: Str, cell: Str) -> Credit? {
@@ -110,8 +115,16 @@ fn asked_credit(field: Field, shown: Str, cell: Str) -> Credit? {
   if fields.read_credit(field, bytes) == shown { none } else { Credit { field, bytes } }
 }
 
-fn asked_comments(listed: Listing, cell: Str) -> CommentChanges {
+fn asked_comments(listed: Listing, cell: Str, were_left_out: Bool) -> CommentChanges {
   claim if cell == listed.comments_cell() { succeeds and result == CommentChanges {} }
+
+  claim if were_left_out and succeeds and not listed.lines.is_empty() {
+    result == CommentChanges {}
+  }
+
+  claim if were_left_out and comment_texts(cell).is_empty() {
+    succeeds and result == CommentChanges {}
+  }
 
   // Each of the cell's lines is stored whole, or as an old line that reads the same.
   claim if succeeds and result != CommentChanges {} {
@@ -127,6 +140,12 @@ fn asked_comments(listed: Listing, cell: Str) -> CommentChanges {
   // Cells are compared, and not lines, since one empty line is exported just as none are.
   texts = comment_texts(cell)
   if texts == comment_texts(listed.comments_cell()) { return CommentChanges {} }
+
+  // Whoever filled in such a row never saw the comments that a repair has since recovered.
+  if were_left_out {
+    if texts.is_empty() { return CommentChanges {} }
+    if not listed.lines.is_empty() { fail RowProblem.unseen_comments }
+  }
 
   old_texts = listed.comments()
   var additions = List<Line>()

@@ -86,10 +86,25 @@ test "a text that differs has to follow set's rules" {
 }
 
 test "so does its file" {
-  comment = Cells { comments: "One" }
+  comment = Cells { status: each(none, :damaged), comments: "One" }
   expect revise(Sample { count: 9 }.file(["One"]), comment) fails Damage { .. }
   expect revise(Sample {}.file(["One"]), comment) fails HiddenComments { .. }
   expect revise(Sample { file_size: 84 }.file(), comment) fails CommentError.stale_size(0)
   expect revise(concat([Sample {}.file(), "\n"]), Cells { title: "" }) fails Padded { .. }
   expect revise(Sample { version: "01" }.file(), Cells { title: "X" }) fails UnknownVersion { .. }
+}
+
+test "a row that left out the comments may only leave or repeat them" {
+  status: listing.Status = each(:damaged, :hidden_comments, :padded)
+  file = Sample { count: 2 }.file(["One", "Two"])
+  expect revise(file, Cells { status, comments: each("", "  ", "One \r\nTwo") }) is none
+
+  comments = each("One", "One\nTwo\nThree", "\n", "€")
+  expect revise(file, Cells { status, title: "Wyrm", comments }) fails RowProblem.unseen_comments
+}
+
+test "any other status is ignored" {
+  status: listing.Status? = each(none, :ok, :no_record, :unknown_version)
+  expect revised(Sample { count: 1 }.file(["One"]), Cells { status, comments: "" })
+    == Sample {}.file()
 }

@@ -66,7 +66,16 @@ pub fn Cells.credit(self, field: Field) -> Text? {
   }
 }
 
-pub type RowProblem = no_name | cell_count(found: Size, expected: Size) | same_file(row: Size)
+// By the row's status, export left its comments cell empty, whatever comments the file had.
+pub fn Cells.left_out_comments(self) -> Bool {
+  @status is some(:damaged | :hidden_comments | :padded)
+}
+
+pub type RowProblem =
+  | no_name
+  | cell_count(found: Size, expected: Size)
+  | same_file(row: Size)
+  | unseen_comments
 
 // How a row could lead out of the current folder.
 pub type Outside = by_name | by_link
