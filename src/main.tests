@@ -1374,6 +1374,39 @@ test "whatever fails, only saved changes are printed, and a second import finish
   })
 }
 
+// Each of these changes lair(), once pack.csv holds `retitling`.
+table Saving | arguments: Str                   | subject: Str {
+  set        | "set a.ans --add-comment x"      | "a.ans"
+  repair     | "repair a.ans --comment-count 0" | "a.ans"
+  strip      | "strip a.ans"                    | "a.ans"
+  sheet      | "import pack.csv"                | "row 2: a.ans"
+}
+
+const retitling = "file,title\na.ans,Wyrm\n"
+
+const changed_warning =
+  "the file may have changed, so look at it with `sauce show FILE` before trying again"
+
+test "a save that fails after it replaced the file says so" with scenarios {
+  command = each(Saving.all)
+  with_file(lair(), () => {
+    write_file("pack.csv", retitling)
+
+    // The new file's sync works, and its folder's fails.
+    scenarios.main_host().edit_disk((edit disk) => disk.syncs_before_failure = 1)
+    expect run_command(command.arguments) == CommandResult {
+      exit_code: 3,
+      stderr: """
+        sauce: {command.subject}: the system reported an error
+        sauce: {command.subject}: {changed_warning}
+
+        """,
+    }
+
+    expect saved() != lair()
+  })
+}
+
 test "an import takes turns with another command" with scenarios {
   command = "import pack.csv"
   other = each(command, Concurrent.title.arguments, Concurrent.comment.arguments)
