@@ -1407,6 +1407,48 @@ test "a save that fails after it replaced the file says so" with scenarios {
   })
 }
 
+// Runs a command with just one of its calls to the disk failing, counting from 0.
+fn run_with_failing_call(command: Saving, call: Int) -> CommandResult {
+  write_file("pack.csv", retitling)
+  host = scenarios.main_host()
+  host.edit_disk((edit disk) => disk.failing_calls = [call])
+  outcome = run_command(command.arguments)
+  has_failed = host.edit_disk((edit disk) => replace(edit disk.failing_calls, []).is_empty())
+  expect call < last_call or not has_failed
+  outcome
+}
+
+const last_call = 60  // No command makes this many.
+
+test "whichever call fails, a file only changes with exit code 0 or a warning" with scenarios {
+  command = each(Saving.all)
+  with_file(
+    lair(),
+    () => for call in 0..=last_call {
+      write_file("a.ans", lair())
+      outcome = run_with_failing_call(command, call)
+      if outcome.exit_code == 0 {
+        expect saved() != lair() and outcome.stderr == ""
+      } else {
+        expect outcome.exit_code == 3
+        expect saved() == lair() or outcome.stderr.contains(changed_warning)
+      }
+    },
+  )
+}
+
+test "whichever call fails, a missing file gets no such warning" with scenarios {
+  command = each(Saving.all)
+  scenarios.run(
+    main,
+    autostart: false,
+    () => for call in 0..=last_call {
+      outcome = run_with_failing_call(command, call)
+      expect outcome.exit_code == 3 and not outcome.stderr.contains("may have changed")
+    },
+  )
+}
+
 test "an import takes turns with another command" with scenarios {
   command = "import pack.csv"
   other = each(command, Concurrent.title.arguments, Concurrent.comment.arguments)
