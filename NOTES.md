@@ -21,6 +21,7 @@
 14. No sheet changes a file outside the current folder.
 15. Only `strip` removes a record.
 16. A row whose status is `damaged`, `hidden comments` or `padded` never removes or replaces a comment.
+17. If a failed save changed my file, I'm told that it may have.
 
 ## Other rules
 - Only the last 128 bytes, or the last before any padding, can be the record. An older record further up counts as artwork.
@@ -49,6 +50,7 @@
 - A row behind a folder that I may not enter gets the same message as one whose link leads outside. So does every row if the current folder is `/`, `/dev` or in `/proc`.
 - A comments cell that ends with a line break has an empty last line. A file whose only comment is empty exports an empty cell, so it takes `set --clear-comments` to remove that. It counts as a comment for rule 16.
 - `import` warns of each file that it changes and that's still damaged, as `set` does, and so does `--dry-run`.
-- Each file is saved whole, but a pack isn't saved in one step. A failed save prints no total, and `--dry-run` can't foresee one. If the disk fails just after a file is replaced, that file has changed though it isn't printed.
+- Each file is saved whole, but a pack isn't saved in one step. A failed save prints no total, and `--dry-run` can't foresee one. A file that "may have changed" isn't among the printed changes.
+- "May have changed" follows any "the system reported an error" once the new bytes were being saved, even if the file turns out the same. A full disk, a denial or a failure to read the file at first leaves it as it was, and gets no such warning.
 - `import` syncs the folder of a file with nothing asked, so that a second run makes an interrupted save last. If the disk fails there, that's a failed save.
 - If a file changes between its row's check and its save, the row is worked out again, and what's printed is what was saved. If the row would then be refused, that's a failed save.

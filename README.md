@@ -87,6 +87,9 @@ A transfer such as XMODEM can leave padding after the record. A file is padded i
 
 That removes just the padding, and takes no other option. Anything else, such as a record that's cut short or has other bytes or more padding after it, counts as artwork, so `set` adds a new record after it.
 
+## A failed save
+A failed save gives code 3, and leaves the old file or the new one, whole. If the disk fails just after the file is replaced, it's the new one. So whenever that's possible, `set`, `repair`, `strip` and `import` say that the file "may have changed". Look at it with `show` before you try again, or you could add a comment twice or strip an older record too.
+
 ## What it can access
 `sauce` can only use the files that its command line names, wherever they are, and those in the current folder. No command follows a symbolic link from inside the current folder to outside it. That gives code 3, so name the link's target instead.
 
@@ -152,4 +155,5 @@ Only tested:
 - Finding the file that a row names, refusing one outside the current folder, and noticing two rows for one file.
 - That `import` saves every changed cell, that its preview matches what it then does, and that a second import finishes an interrupted one.
 - All that's printed, including the counts and repairs that messages suggest, and the program's final exit code.
+- That a failed save which changed the file says that it may have. That's tested with each call to the disk failing in turn.
 - That a save happens completely or not at all. That's tested with simulated kills, power cuts, disk failures and two commands at once. On a disk with no journal, such as FAT or exFAT, a power cut during a save can lose the file.

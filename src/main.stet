@@ -29,7 +29,8 @@ Command is cli.Cli
 // Files are only written by io.update, which replaces one in a single step and takes turns with
 // other runs.
 claim never uses files except [files.read, io.update, io.sync_parent]
-claim never uses io.update except [set, repair, strip, save_row]
+claim never uses io.update except [save_edit]
+claim never uses save_edit except [set, repair, strip, save_row]
 claim never uses save_row except [import_rows]
 
 // An edit gets the file and the options that were typed.
@@ -71,6 +72,45 @@ fn tell_damage(subject: Str, damage: Damage, message: Str) {
 
 fn report_file_error(error: io.Error) -> u8 {
   io.report(exit_file_error, "sauce: {system.unquoted_line(error.unquoted())}")
+}
+
+// A save failed, but perhaps only after it had replaced the file.
+data MaybeSaved { error: io.Error }
+
+fn report_maybe_saved(subject: Str, failure: MaybeSaved) -> u8 {
+  exit_code = report_file_error(io.Error { ..failure.error, path: subject })
+  tell(
+    subject,
+    "the file may have changed, so look at it with `sauce show FILE` before trying again",
+  )
+  exit_code
+}
+
+// Saves the bytes that `work` makes of a file's, and returns what it found out along with them.
+fn save_edit<T: Owned + Copy + Equal, E>(
+  path: Path,
+  work: readonly fn([u8]) -> (List<u8>, T) fails E,
+) -> T {
+  var findings: T? = none
+  io.update(path, contents => {
+    claim if succeeds {
+      contents is some(before)
+        and work(before) returns answer
+        and result == answer.0
+        and findings == answer.1
+    }
+
+    findings = none  // This runs again if the file changes meanwhile.
+    (edited, found) = work(contents else fail io.error(path, :missing))
+    findings = found
+    edited
+  }) catch io.Error(error) {
+    // The library gives this reason for any failure that may have come after the replacement.
+    if findings is not none and error.reason == :other { fail MaybeSaved { error } }
+    fail error
+  }
+
+  findings else panic("a file was saved without being edited")
 }
 
 fn show(file: cli.File) -> u8 {
@@ -138,11 +178,12 @@ fn refuse(exit_code: u8, subject: Str, reason: Str) -> u8 {
 // Runs an edit, says why if it's refused, and returns the exit code.
 fn attempt_edit(
   subject: Str,
-  work: fn() fails io.Error | UnknownVersion | Padded | Damage | HiddenComments | CommentError | NoRecord | BadCell | RowProblem | Outside,
+  work: fn() fails io.Error | MaybeSaved | UnknownVersion | Padded | Damage | HiddenComments | CommentError | NoRecord | BadCell | RowProblem | Outside,
 ) -> u8 fails io.Error {
   work() catch e {
     return match e {
       io.Error(error) => fail error
+      MaybeSaved(failure) => report_maybe_saved(subject, failure)
       UnknownVersion(problem) => refuse(exit_damaged, subject, report.unknown_version(problem))
       Padded(padded) => refuse(exit_damaged, subject, report.padded(padded))
       Damage(found) => {
@@ -184,18 +225,13 @@ fn set(file: cli.File, wanted: SetOptions) -> u8 {
   }
 
   var damage: Damage? = none
-  exit_code = attempt_edit(file.text(), () => io.update(file.path(), contents => {
-    claim if succeeds {
-      contents is some(before) and result == edits.apply(before, changes)
-    }
+  exit_code = attempt_edit(file.text(), () => damage = save_edit(file.path(), before => {
+    claim if succeeds { result.0 == edits.apply(before, changes) }
+    claim if succeeds { (result.1 is not none) == rules.is_damaged(before) }
 
-    claim if succeeds {
-      contents is some(before) and (damage is not none) == rules.is_damaged(before)
-    }
-
-    edited = edits.apply(contents else fail io.error(file.path(), :missing), changes)
-    damage = layout.check_count(edited, layout.comment_count(edited))
-    edited
+    edited = edits.apply(before, changes)
+    found = layout.check_count(edited, layout.comment_count(edited))
+    (edited, found)
   })) catch e {
     return report_file_error(e)
   }
@@ -212,15 +248,14 @@ fn repair(file: cli.File, wanted: RepairOptions) -> u8 {
   claim before io.update(path, _, _, _) { path == file.path() }
   claim (result == 0) == (io.update returned _)
 
-  io.update(file.path(), contents => {
-    claim if succeeds {
-      contents is some(before) and result == edits.repair(before, wanted.repair())
-    }
+  save_edit(file.path(), before => {
+    claim if succeeds { result.0 == edits.repair(before, wanted.repair()) }
 
-    edits.repair(contents else fail io.error(file.path(), :missing), wanted.repair())
+    (edits.repair(before, wanted.repair()), ())
   }) catch e {
     return match e {
       io.Error(error) => report_file_error(error)
+      MaybeSaved(failure) => report_maybe_saved(file.text(), failure)
       UnknownVersion(problem) => refuse(exit_damaged, file.text(), report.unknown_version(problem))
       Padded(padded) => refuse(exit_damaged, file.text(), report.padded(padded))
       Damage(found) if wanted.fix_size =>
@@ -243,10 +278,10 @@ fn strip(file: cli.File) -> u8 {
   claim before io.update(path, _, _, _) { path == file.path() }
   claim (result == 0) == (io.update returned _)
 
-  attempt_edit(file.text(), () => io.update(file.path(), contents => {
-    claim if succeeds { contents is some(before) and result == edits.strip(before) }
+  attempt_edit(file.text(), () => save_edit(file.path(), before => {
+    claim if succeeds { result.0 == edits.strip(before) }
 
-    edits.strip(contents else fail io.error(file.path(), :missing))
+    (edits.strip(before), ())
   })) catch e {
     report_file_error(e)
   }
@@ -291,7 +326,7 @@ fn path_of(row: Row) -> Path {
 // Runs a row's check or its save, says why if that fails, and returns the exit code.
 fn attempt_row(
   row: Row,
-  work: fn() fails io.Error | UnknownVersion | Padded | Damage | HiddenComments | CommentError | BadCell | RowProblem | Outside,
+  work: fn() fails io.Error | MaybeSaved | UnknownVersion | Padded | Damage | HiddenComments | CommentError | BadCell | RowProblem | Outside,
 ) -> u8 {
   subject = report.row_subject(row)
   attempt_edit(subject, work) catch e { report_file_error(io.Error { ..e, path: subject }) }
@@ -326,26 +361,16 @@ fn check_row(row: Row, edit row_numbers: Map<FileId, Size>) -> Summary? {
 
 // The file may have changed since the check, so this works the row out again.
 fn save_row(row: Row) -> Summary? {
-  path = path_of(row)
-  var summary: Summary? = none
-  io.update(path, contents => {
+  save_edit(path_of(row), before => {
     claim if succeeds {
-      contents is some(file)
-        and revisions.revise(file, row.cells) returns answer
-        and summary == answer?.summary
-        and if answer is some(saved) { result == saved.contents } else { result == file }
+      revisions.revise(before, row.cells) returns answer
+        and result.1 == answer?.summary
+        and if answer is some(saved) { result.0 == saved.contents } else { result.0 == before }
     }
 
-    before = contents else fail io.error(path, :missing)
-    revision = revisions.revise(before, row.cells)
-    summary = revision?.summary
-    match take revision {
-      some(revised) => revised.contents
-      none => copy before
-    }
+    revision = revisions.revise(before, row.cells) else return (copy before, none)
+    (revision.contents, revision.summary)
   })
-
-  summary
 }
 
 // An earlier import may have stopped after it replaced this file and before that reached the disk.
