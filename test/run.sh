@@ -190,3 +190,18 @@ for name in ../job.sh "$(dirname "$PWD")/job.sh"; do
   expect_exit 0 "$PROGRAM" strip "$name"
   cmp ../plain.ans ../job.sh
 done
+
+# Standard error has to be just this message of sauce's.
+expect_message() {
+  [ "$(cat err)" = "sauce: $1" ] || { echo "expected only '$1', but got: $(cat err)"; exit 1; }
+}
+
+# A link out of the current folder is followed to read, and refused in plain words to edit.
+link_advice="not changed: a symbolic link leads outside the current folder, so name the link's target"
+mkdir ../art
+cp ../art.ans ../art/c.ans
+ln -s ../art dir
+expect_exit 0 "$PROGRAM" show dir/c.ans
+expect_text out Café
+expect_exit 3 "$PROGRAM" set dir/c.ans --title Wyrm
+expect_message "dir/c.ans: $link_advice"
