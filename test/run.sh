@@ -18,6 +18,11 @@ expect_text() {
   grep -qF -- "$2" "$1" || { echo "expected '$2' in $1, but got: $(cat "$1")"; exit 1; }
 }
 
+# Standard error has to be just this message of sauce's.
+expect_message() {
+  [ "$(cat err)" = "sauce: $1" ] || { echo "expected only '$1', but got: $(cat err)"; exit 1; }
+}
+
 printf 'Hello\r\n' > plain.ans
 expect_exit 0 "$PROGRAM" show plain.ans
 expect_text out 'no SAUCE record'
@@ -169,6 +174,7 @@ for name in ../job.sh "$(dirname "$PWD")/job.sh" job.link sub/chain.link absolut
     expect_exit 3 "$PROGRAM" import ../sheet.csv
     expect_text err "row 3: $name: "
     expect_text err 'outside the current folder'
+    test "$(wc -l < err)" -eq 1 || { echo "expected one line, but got: $(cat err)"; exit 1; }
     cmp ../plain.ans ../job.sh
     cmp a.before a.ans
   done
@@ -191,17 +197,42 @@ for name in ../job.sh "$(dirname "$PWD")/job.sh"; do
   cmp ../plain.ans ../job.sh
 done
 
-# Standard error has to be just this message of sauce's.
-expect_message() {
-  [ "$(cat err)" = "sauce: $1" ] || { echo "expected only '$1', but got: $(cat err)"; exit 1; }
-}
-
 # A link out of the current folder is followed to read, and refused in plain words to edit.
 link_advice="not changed: a symbolic link leads outside the current folder, so name the link's target"
 mkdir ../art
 cp ../art.ans ../art/c.ans
 ln -s ../art dir
-expect_exit 0 "$PROGRAM" show dir/c.ans
-expect_text out Café
-expect_exit 3 "$PROGRAM" set dir/c.ans --title Wyrm
-expect_message "dir/c.ans: $link_advice"
+ln -s ../art/c.ans c.link
+ln -s "$(dirname "$PWD")/art/c.ans" c.absolute
+ln -s ../c.link sub/c.chain
+ln -s inside/c.link ../c.through
+ln -s inside ../inside.link
+for name in dir/c.ans c.link c.absolute sub/c.chain up/art/c.ans dir/../art/c.ans "$PWD/c.link" \
+    ../inside/dir/c.ans ../c.through ../inside.link/c.link; do
+  for command in show export; do
+    expect_exit 0 "$PROGRAM" $command "$name"
+    expect_text out Café
+    test ! -s err
+  done
+
+  for command in 'set --title Wyrm' 'repair --comment-count 0' strip; do
+    expect_exit 3 "$PROGRAM" $command "$name"
+    expect_message "$name: $link_advice"
+    cmp ../art.ans ../art/c.ans
+  done
+done
+
+expect_exit 3 "$PROGRAM" strip gone.link
+expect_message "gone.link: $link_advice"
+
+printf 'file,title\na.ans,Linked\n' > ../art/sheet.csv
+expect_exit 0 "$PROGRAM" import dir/sheet.csv
+expect_text a.ans Linked
+
+# An edit follows any other link: one that ends up inside, or that's outside itself.
+ln -s art ../art.link
+for name in sub/up.ans absolute.ans back.link up/inside/a.ans ../inside.link/a.ans ../link.ans \
+    ../art.link/c.ans sub/../../art/c.ans; do
+  expect_exit 0 "$PROGRAM" set "$name" --title "$name"
+  expect_text "$name" "$name"
+done
