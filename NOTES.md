@@ -1,7 +1,6 @@
 # Notes
 
 ## Open questions about the spec
-- **Is it all right that the command line can't follow a link out of the current folder?** Stet's limits deny that once the folder is listed, and only access to every file would lift it. So if `link.ans` here leads to `../art/a.ans`, every command refuses `link.ans` with code 3. Naming `../art/a.ans` works.
 - **Should `strip` remove a last 0x1A that the record's file size counts as artwork?** For now it stays, by rule 1, since binary artwork with no mark can end with that byte. If an old tool counted a real mark in the size, `--fix-size` before `strip` gets it removed.
 
 ## Rules that must always hold

@@ -91,7 +91,7 @@ That removes just the padding, and takes no other option. Anything else, such as
 A failed save gives code 3, and leaves the old file or the new one, whole. If the disk fails just after the file is replaced, it's the new one. So whenever that's possible, `set`, `repair`, `strip` and `import` say that the file "may have changed". Look at it with `show` before you try again, or you could add a comment twice or strip an older record too.
 
 ## What it can access
-`sauce` can only use the files that its command line names, wherever they are, and those in the current folder. No command follows a symbolic link from inside the current folder to outside it. That gives code 3, so name the link's target instead.
+`sauce` may read any file, but can only change those that its command line names, wherever they are, and those in the current folder. `show`, `export` and the name of the sheet itself follow any symbolic link. `set`, `repair` and `strip` refuse one that leads from inside the current folder to outside it. That gives code 3, so name the link's target instead.
 
 ## Exit codes
 | Exit code | Meaning |
@@ -99,7 +99,7 @@ A failed save gives code 3, and leaves the old file or the new one, whole. If th
 | 0 | Done. That includes showing a file with no record, and setting the credits of a damaged one. |
 | 1 | The file's count is damaged, its record is padded or has an unknown version, or a comment edit or `strip` would bury comments. Nothing was changed. |
 | 2 | The command or the sheet is wrong, or asks for something that doesn't fit. Nothing was changed. |
-| 3 | A file couldn't be read or saved, or a sheet's row leads outside the current folder. |
+| 3 | A file couldn't be read or saved, or a sheet's row or an edit's link leads outside the current folder. |
 | 101 | The output couldn't be written, or `sauce` has a bug. |
 
 ## What's proved, and what's tested
@@ -153,6 +153,7 @@ Only tested:
 - Parsing the command line, refusing a `set` that asks for nothing, and which dates exist.
 - Reading a file's texts, writing and reading CSV, recognizing a row's status, splitting a cell into lines, dropping trailing spaces, and which old comment line is kept.
 - Finding the file that a row names, refusing one outside the current folder, and noticing two rows for one file.
+- Which links each command follows.
 - That `import` saves every changed cell, that its preview matches what it then does, and that a second import finishes an interrupted one.
 - All that's printed, including the counts and repairs that messages suggest, and the program's final exit code.
 - That a failed save which changed the file says that it may have. That's tested with each call to the disk failing in turn.

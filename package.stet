@@ -1,6 +1,8 @@
 stet 55 sha384:26ddffcae810c9e652173bd82c143449b901fbec22662ef3d37be99e9c436ea6b13803723d2f2c6d0cbd96cded67af8a
 
 // All that this program may access. If its code needs more, stet check says what to add.
-// The current folder is for the files that a sheet names.
+// The current folder is for the files that a sheet names. With that listed, it takes `anything` to
+// read through a link that leads out of it.
 limits src/main.stet
+  may read anything
   may edit args, .

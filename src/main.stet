@@ -1,4 +1,4 @@
-// The sauce command. This is the only module that touches files or prints.
+// The sauce command. This is the only module that reads or writes a file, or prints.
 import cli
 import file_details
 import io
@@ -6,6 +6,7 @@ import printf
 import system
 import ./edits { Changes, CommentError, HiddenComments, NoRecord, NotPadded }
 import ./layout { Damage, Padded, UnknownVersion }
+import ./links { Route }
 import ./listing { Listing }
 import ./options { BadOption, ImportOptions, RepairOptions, SetOptions }
 import ./report
@@ -178,7 +179,7 @@ fn refuse(exit_code: u8, subject: Str, reason: Str) -> u8 {
 // Runs an edit, says why if it's refused, and returns the exit code.
 fn attempt_edit(
   subject: Str,
-  work: fn() fails io.Error | MaybeSaved | UnknownVersion | Padded | Damage | HiddenComments | CommentError | NoRecord | BadCell | RowProblem | Outside,
+  work: fn() fails io.Error | MaybeSaved | UnknownVersion | Padded | Damage | HiddenComments | CommentError | NoRecord | BadCell | RowProblem | Outside | LinkLeadsOutside,
 ) -> u8 fails io.Error {
   work() catch e {
     return match e {
@@ -204,10 +205,23 @@ fn attempt_edit(
       BadCell(cell) => refuse(exit_bad_command, subject, report.bad_cell(cell))
       RowProblem(problem) => refuse(exit_bad_command, subject, report.row_problem(problem))
       Outside(way) => complain(exit_file_error, subject, report.outside(way))
+      LinkLeadsOutside(_) => refuse(exit_file_error, subject, report.link_leads_outside)
     }
   }
 
   0
+}
+
+// The limits don't let a save follow a link in the current folder to a file outside it.
+data LinkLeadsOutside {}
+
+fn path_to_edit(file: cli.File) -> Path {
+  route = Route.of(file.text())
+  if route.has_inner_link and route.ends_outside { fail LinkLeadsOutside {} }
+
+  // This fails quietly for a link that leads nowhere, where a save would print advice too.
+  if route.link_count > 0 { _ = io.real_path(file.path()) }
+  file.path()
 }
 
 fn set(file: cli.File, wanted: SetOptions) -> u8 {
@@ -225,7 +239,7 @@ fn set(file: cli.File, wanted: SetOptions) -> u8 {
   }
 
   var damage: Damage? = none
-  exit_code = attempt_edit(file.text(), () => damage = save_edit(file.path(), before => {
+  exit_code = attempt_edit(file.text(), () => damage = save_edit(path_to_edit(file), before => {
     claim if succeeds { result.0 == edits.apply(before, changes) }
     claim if succeeds { (result.1 is not none) == rules.is_damaged(before) }
 
@@ -248,7 +262,7 @@ fn repair(file: cli.File, wanted: RepairOptions) -> u8 {
   claim before io.update(path, _, _, _) { path == file.path() }
   claim (result == 0) == (io.update returned _)
 
-  save_edit(file.path(), before => {
+  save_edit(path_to_edit(file), before => {
     claim if succeeds { result.0 == edits.repair(before, wanted.repair()) }
 
     (edits.repair(before, wanted.repair()), ())
@@ -256,6 +270,7 @@ fn repair(file: cli.File, wanted: RepairOptions) -> u8 {
     return match e {
       io.Error(error) => report_file_error(error)
       MaybeSaved(failure) => report_maybe_saved(file.text(), failure)
+      LinkLeadsOutside(_) => refuse(exit_file_error, file.text(), report.link_leads_outside)
       UnknownVersion(problem) => refuse(exit_damaged, file.text(), report.unknown_version(problem))
       Padded(padded) => refuse(exit_damaged, file.text(), report.padded(padded))
       Damage(found) if wanted.fix_size =>
@@ -278,7 +293,7 @@ fn strip(file: cli.File) -> u8 {
   claim before io.update(path, _, _, _) { path == file.path() }
   claim (result == 0) == (io.update returned _)
 
-  attempt_edit(file.text(), () => save_edit(file.path(), before => {
+  attempt_edit(file.text(), () => save_edit(path_to_edit(file), before => {
     claim if succeeds { result.0 == edits.strip(before) }
 
     (edits.strip(before), ())
@@ -318,6 +333,7 @@ fn path_of(row: Row) -> Path {
   if row.name.starts_with("/") or row.name.split('/').has("..") { fail Outside.by_name }
 
   name = system.decode_file_name(row.name)
+  if Route.of(name).has_left { fail Outside.by_link }
   file_details.resolve_inside(".", name, :follow) catch io.Error { reason: :denied, .. } {
     fail Outside.by_link
   }

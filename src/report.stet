@@ -140,6 +140,9 @@ pub fn outside(way: Outside) -> Text {
   }
 }
 
+pub const link_leads_outside =
+  "a symbolic link leads outside the current folder, so name the link's target"
+
 pub fn bad_cell(cell: BadCell) -> Text { "{place_name(cell.place)} {misfit(cell.misfit)}" }
 
 pub fn difference(found: Difference) -> Text {

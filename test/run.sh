@@ -225,6 +225,15 @@ done
 expect_exit 3 "$PROGRAM" strip gone.link
 expect_message "gone.link: $link_advice"
 
+ln -s gone/a.ans dangling.link
+ln -s loop.link loop.link
+for name in dangling.link loop.link; do
+  expect_exit 3 "$PROGRAM" show $name
+  mv err shown
+  expect_exit 3 "$PROGRAM" strip $name
+  cmp shown err
+done
+
 printf 'file,title\na.ans,Linked\n' > ../art/sheet.csv
 expect_exit 0 "$PROGRAM" import dir/sheet.csv
 expect_text a.ans Linked
