@@ -911,6 +911,29 @@ test "strip keeps a 0x1A that the size counts as artwork, unless that's repaired
   })
 }
 
+const record_warning = "sauce: a.ans: stripped, but the file still has an older record\n"
+const mark_warning = "sauce: a.ans: stripped, but a last 0x1A stayed, since the record's file size counted it as artwork\n"
+const comments_warning = "sauce: a.ans: stripped, but the file ends with COMNT and whole lines, which may be old comments\n"
+
+test "strip warns of what it leaves behind" with scenarios {
+  commented = "{art}\u{1a}{comment_block(["hi"])}"
+  (left, mark, file_size, stderr) = each(
+    (Sample { title: "Old", count: 9 }.file(), "\u{1a}", 0, record_warning),
+    (Sample { version: "01" }.file(), "\u{1a}", 0, record_warning),
+    (concat([lair(), "\r\n"]), "\u{1a}", 0, record_warning),
+    (concat([art, "\u{1a}"]), "", 15, mark_warning),
+    (concat([commented]), "", 84, comments_warning),
+    (concat([comment_block([""; 255])]), "\u{1a}", 16_325, comments_warning),
+    (concat([comment_block([""; 256])]), "\u{1a}", 0, ""),
+    (concat([art, "COMNT"]), "\u{1a}", 0, ""),
+  )
+
+  with_file(concat([left, mark, Sample { file_size: u32(file_size) }.record()]), () => {
+    expect run_command("strip a.ans") == CommandResult { stderr }
+    expect saved() == left
+  })
+}
+
 test "strip refuses a doubtful file just as a comment edit does" with scenarios {
   contents = each(
     lair(count: 9),
