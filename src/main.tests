@@ -934,6 +934,53 @@ test "strip warns of what it leaves behind" with scenarios {
   })
 }
 
+// The warnings that are due for a.ans, now that strip has removed this many bytes before its
+// comments or its record.
+fn warnings_due(removed_size: Int) -> Text {
+  left = saved()
+  var warnings = ""
+  if not run_command("show a.ans").stdout.contains("no SAUCE record") { warnings += record_warning }
+  if left.ends_with("\u{1a}") and removed_size == 0 { warnings += mark_warning }
+  for lines in 1..=255 {
+    block = left.last_items(5 + 64 * lines)
+    if block.size == 5 + 64 * lines and block.starts_with("COMNT") {
+      return warnings + comments_warning
+    }
+  }
+
+  warnings
+}
+
+test "whatever comes before the record, strip gives just the warnings that are due" with scenarios {
+  set_time_limit(120s)
+  parts = [
+    concat([""]),
+    concat(["\u{1a}"]),
+    concat(["COMNT"]),
+    concat(["#".repeat(63)]),
+    concat([comment_block(["Old"])]),
+    Sample {}.record(),
+    concat([Sample {}.record()[..127], "\u{1a}"]),
+  ]
+
+  start = each(parts) + each(parts)
+  with_file(
+    art,
+    () => for part in parts {
+      front = start + part
+      for file_size in [front.size, max(front.size - 1, 0)] {
+        write_file("a.ans", concat([
+          front,
+          comment_block(["New"]),
+          Sample { file_size: u32(file_size), count: 1 }.record(),
+        ]))
+        outcome = run_command("strip a.ans")
+        expect outcome == CommandResult { stderr: warnings_due(front.size - saved().size) }
+      }
+    },
+  )
+}
+
 test "strip refuses a doubtful file just as a comment edit does" with scenarios {
   contents = each(
     lair(count: 9),
