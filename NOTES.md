@@ -1,7 +1,7 @@
 # Notes
 
 ## Open questions about the spec
-- **Should `strip` remove a last 0x1A that the record's file size counts as artwork?** For now it stays, by rule 1, since binary artwork with no mark can end with that byte. If an old tool counted a real mark in the size, `--fix-size` before `strip` gets it removed.
+- **Should a row whose status is `unknown version` be protected too?** Its export has every cell empty, and only `damaged`, `hidden comments` and `padded` count for rule 16. So if the file is mended with another tool, importing that row blanks its credits and removes its comments. The changes are printed.
 
 ## Rules that must always hold
 1. No edit changes, moves or drops a byte of my artwork. With `--fix-size`, I say where it ends.
@@ -10,7 +10,7 @@
 4. What I type is stored whole, or refused. It's never cut.
 5. Whatever I didn't ask to change stays byte for byte, including the type-specific fields and the font.
 6. An edit happens completely or not at all, even if it's refused, the disk fails or another edit runs beside it.
-7. If my file was sound before an edit, it's sound after it.
+7. If my file was sound before an edit, it's sound after it. But `strip` may uncover an older record that isn't, and then I'm warned.
 8. No repair changes a byte before the record. A count repair leaves the file sound, and trimming removes only padding.
 9. Neither a comment edit nor `strip` ever buries comments that `show` has noted.
 10. Importing an untouched export changes no file, whatever the files hold.

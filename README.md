@@ -30,6 +30,11 @@ That removes the record, its comments and the one end-of-file mark (0x1A) just b
 
 Like a comment edit, `strip` is refused with code 1 if the count is damaged or hides comments, or the record is padded or has an unknown version. If the record's file size counts that last 0x1A as artwork, it stays. If you know that it's a mark, repair the size with `--fix-size` first.
 
+If `strip` may have left something behind, it still exits with 0, but warns on standard error of each of these:
+- What's left has an older record, even one that's damaged, padded or of an unknown version.
+- A last 0x1A stayed because the record's file size counted it.
+- What's left ends with COMNT and 1 to 255 whole 64-byte lines, which may be old comments.
+
 ## A whole pack through a spreadsheet
 List the pack, correct the list in a spreadsheet, save it as UTF-8 CSV, preview it and apply it:
 
@@ -124,6 +129,7 @@ Proved of the bytes that `strip` works out, for every file:
 - It removes just the record, its comments and one 0x1A before them. That byte stays if the size counts it.
 - It's refused if there's no version 00 record at the file's very end, or the count is damaged or hides comments, and never otherwise.
 - It costs no artwork, whatever the count says, if the size is right or there's a mark, on the same terms as an edit. Of a good file, it leaves exactly the artwork.
+- It finds each of the three things to warn of just when it applies. Printing the warnings is only tested.
 
 Proved of a sheet's row, for every file:
 - Its edit is worked out as `set`'s is, so all that's said above about the artwork and the single record holds for it.

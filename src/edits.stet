@@ -170,6 +170,33 @@ pub fn strip(file: [u8]) -> List<u8> {
   copy layout.artwork(file)
 }
 
+// What strip keeps as artwork, though it may not be the original's.
+pub type Leftover = older_record | counted_mark | comment_block
+
+// This is for a file that strip accepts.
+pub fn leftovers(file: [u8]) -> List<Leftover> {
+  require file.size >= record_size
+  claim if succeeds and rules.has_record(file) {
+    left = file[..rules.unmarked_size(file)]
+    result.has(:older_record) == (rules.has_sauce_id(left) or rules.is_padded(left))
+      and result.has(:counted_mark)
+        == (left.ends_with("\u{1a}") and rules.stated_size(file) == rules.artwork_size(file))
+      and result.has(:comment_block) == rules.ends_like_comments(left)
+  }
+
+  artwork = layout.artwork(file)
+
+  // It may be padded or unknown.
+  has_record = (layout.find_record(artwork) is not none) catch _ { true }
+  is_whole_body = artwork.size == layout.split(file).body.size
+
+  var found = List<Leftover>()
+  if has_record { found.push(:older_record) }
+  if is_whole_body and artwork.last() == layout.end_of_file_mark { found.push(:counted_mark) }
+  if layout.ends_with_comment_block(artwork) { found.push(:comment_block) }
+  found
+}
+
 fn refuse_hidden_comments(file: [u8]) {
   require file.size >= record_size
 

@@ -86,6 +86,22 @@ pub fn Field.bytes_in(self, record: [u8]) -> [u8] {
   record[@offset..@offset + @width]
 }
 
+fn block_size(count: u8) -> Size {
+  if count == 0 { 0 } else { comment_marker.size + Int(count) * line_size }
+}
+
+// These bytes end with a marker and as many whole lines as a record could count.
+pub fn ends_with_comment_block(bytes: [u8]) -> Bool {
+  claim result == rules.ends_like_comments(bytes)
+
+  for count in 1..=Int(u8.max_value()) {
+    start = bytes.size - block_size(u8(count))
+    if start >= 0 and bytes[start..].starts_with(comment_marker) { return true }
+  }
+
+  false
+}
+
 // Why a comment count can't be believed.
 pub type Problem = outside_file | no_marker | inside_artwork | before_mark
 
@@ -100,10 +116,7 @@ pub fn comment_count(file: [u8]) -> u8 {
 }
 
 // Where the metadata starts if there are this many comments. It's negative if they can't fit.
-fn metadata_start(file: [u8], count: u8) -> Int {
-  block_size = if count == 0 { 0 } else { comment_marker.size + Int(count) * line_size }
-  file.size - record_size - block_size
-}
+fn metadata_start(file: [u8], count: u8) -> Int { file.size - record_size - block_size(count) }
 
 // Says what would be wrong with this comment count, or returns none if it fits the file.
 pub fn check_count(file: [u8], count: u8) -> Damage? {

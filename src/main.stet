@@ -293,11 +293,17 @@ fn strip(file: cli.File) -> u8 {
   claim before io.update(path, _, _, _) { path == file.path() }
   claim (result == 0) == (io.update returned _)
 
-  attempt_edit(file.text(), () => save_edit(path_to_edit(file), before => {
-    claim if succeeds { result.0 == edits.strip(before) }
+  attempt_edit(file.text(), () => {
+    leftovers = save_edit(path_to_edit(file), before => {
+      claim if succeeds {
+        result.0 == edits.strip(before) and result.1 == edits.leftovers(before)
+      }
 
-    (edits.strip(before), ())
-  })) catch e {
+      (edits.strip(before), edits.leftovers(before))
+    })
+
+    for found in leftovers { tell(file.text(), "stripped, but {report.leftover(found)}") }
+  }) catch e {
     report_file_error(e)
   }
 }

@@ -891,7 +891,8 @@ test "strip removes one mark and one record at most, and may leave nothing" with
   comments = List.filled(each(0, 1, 255), "Real"[..])
   sample = Sample { file_size: u32(each(artwork.size, 0, 50_000)), count: u8(comments.size) }
   with_file(concat([artwork, mark, comment_block(comments), sample.record()]), () => {
-    expect run_command("strip a.ans") == CommandResult {}
+    stderr = if artwork == older { record_warning } else { "" }
+    expect run_command("strip a.ans") == CommandResult { stderr }
     expect saved() == artwork
   })
 }
@@ -900,7 +901,7 @@ test "strip keeps a 0x1A that the size counts as artwork, unless that's repaired
   comments = List.filled(each(0, 1), "Real"[..])
   contents = Sample { file_size: 15, count: u8(comments.size) }.file(comments)
   with_file(contents, () => {
-    expect run_command("strip a.ans") == CommandResult {}
+    expect run_command("strip a.ans") == CommandResult { stderr: mark_warning }
     expect saved() == "{art}\u{1a}".bytes
 
     write_file("a.ans", contents)
@@ -1020,7 +1021,8 @@ test "strip gives back the file that set first tagged" (pieces: List<Piece>, wor
     if not is_untagged { return }
 
     expect run_command("set a.ans --title Oops {additions}") == CommandResult {}
-    expect run_command("strip a.ans") == CommandResult {}
+    outcome = run_command("strip a.ans")
+    expect outcome == CommandResult { stderr: warnings_due(removed_size: 1) }
     expect saved() == original.bytes
   })
 }

@@ -1,6 +1,6 @@
 // What the command tells its user about a file.
 import ./cp437
-import ./edits { CommentError }
+import ./edits { CommentError, Leftover }
 import ./fields { Misfit }
 import ./layout { Damage, Field, Padded, UnknownVersion }
 import ./revisions { BadCell, Difference, Place }
@@ -103,6 +103,12 @@ fn count_repair(count: u8) -> Text {
 
 pub fn uncounted_comments(count: u8) -> Text {
   "note: the comment count is 0, but a count of {count} would reach a COMNT marker"
+}
+
+pub table leftover(found: Leftover) -> Str {
+  :older_record  => "the file still has an older record"
+  :counted_mark  => "a last 0x1A stayed, since the record's file size counted it as artwork"
+  :comment_block => "the file ends with COMNT and whole lines, which may be old comments"
 }
 
 pub fn bad_sheet(problem: BadSheet) -> Text {

@@ -139,6 +139,14 @@ pub spec fn unmarked_size(file: [u8]) -> Int {
   if stated_size(file) == size { size } else { size_before(file, count(file)) }
 }
 
+// The last bytes are COMNT and 1 to 255 lines.
+pub spec fn ends_like_comments(bytes: [u8]) -> Bool {
+  any lines in 1..=255 {
+    start = bytes.size - 5 - 64 * lines
+    start >= 0 and bytes[start..start + 5] == "COMNT".bytes
+  }
+}
+
 pub spec fn keeps_artwork(before: [u8], after: [u8]) -> Bool {
   size = artwork_size(before)
   0 <= size <= after.size and after[..size] == before[..size]
