@@ -518,6 +518,22 @@ test "trimming the padding gives the file back" with scenarios {
   })
 }
 
+test "a record titled HOT SAUCE is padded like any other" with scenarios {
+  original = Sample { title: "HOT SAUCE" }.file()
+  with_file(concat([original, [0x1a; 11]]), () => {
+    expect run_command("show a.ans") == CommandResult {
+      exit_code: 1,
+      stdout: shown_credits.replace("Dragon", "HOT SAUCE"),
+      stderr: "sauce: a.ans: the record is followed by 11 bytes {padding_advice}\n",
+    }
+
+    expect run_command("repair a.ans --trim-padding") == CommandResult {}
+    expect saved() == original
+    expect run_command("export a.ans")
+      == CommandResult { stdout: "{sheet_header}a.ans,ok,HOT SAUCE,Ann,ACiD,'1996-02-29,\n" }
+  })
+}
+
 test "trimming leaves a damaged count for the next repair" with scenarios {
   with_file(concat([lair(count: 9), "\r\n"]), () => {
     expect run_command("repair a.ans --trim-padding") == CommandResult {}
