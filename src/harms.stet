@@ -145,13 +145,15 @@ pub proof fn no_edit_buries_comments(file: [u8], artwork: [u8], count: u8, chang
 }
 
 // The file is what a transfer made of the original, which ends with a record. If the last 128 bytes
-// still start with SAUCE, they're the record.
+// start with SAUCE and two digits, they can't be told from a record.
 spec fn pads(file: [u8], original: [u8]) -> Bool {
   rules.has_record(original)
     and file.starts_with(original)
     and 1 <= file.size - original.size <= 1024
     and (every at in original.size..file.size { file[at] is 0x1a | 0 | '\r' | '\n' })
-    and not rules.has_sauce_id(file)
+    and not (file[file.size - 128..].starts_with("SAUCE")
+      and file[file.size - 123] is '0'..='9'
+      and file[file.size - 122] is '0'..='9')
 }
 
 pub proof fn padded_file_gets_no_second_record(file: [u8], original: [u8], changes: Changes) {
