@@ -25,7 +25,7 @@
 ## Other rules
 - Only the last 128 bytes, or the last before any padding, can be the record. An older record further up counts as artwork.
 - A new record comes after a new end-of-file mark, even if the artwork ends with one. It has the data type "none", blank text and the artwork's size, or 0 from 4 GiB up. An existing record's file size is only corrected by `--fix-size`, and a missing mark is never added.
-- A file whose last 128 bytes start with SAUCE and a version other than 00 is neither interpreted nor edited.
+- A file whose last 128 bytes start with SAUCE and a version other than 00 is neither interpreted nor edited, unless it's padded.
 - `--trim-padding` doesn't look at the count, so a trimmed file may still need a count repair. A file with an unknown version isn't padded, so trimming it is refused with exit code 2.
 - A record that was cut short and then padded to at least its full length counts as whole, with padding for its missing bytes.
 - A count that reaches a COMNT is damaged in two cases. Any other wrong file size isn't damage, because old tools often wrote one.

@@ -86,11 +86,13 @@ If the count is 0 but another count would fit, `show` prints a note, and comment
 From 4 GiB up, that can't keep them as artwork, since the size is stored as 0. Comment edits then stay refused until you repair to the count that fits.
 
 ## A padded record
-A transfer such as XMODEM can leave padding after the record. A file is padded if its last 128 bytes don't start with SAUCE, but it ends with a SAUCE00 record and then 1 to 1,024 bytes that are each 0x1A, zero, CR or LF. If the record fits in several places, it's the last. `show` prints a padded file's credits without its comments, and `set`, `strip` and count repairs are refused until you remove the padding:
+A transfer such as XMODEM can leave padding after the record. A file is padded if its last 128 bytes don't start with SAUCE and two digits, but it ends with a SAUCE00 record and then 1 to 1,024 bytes that are each 0x1A, zero, CR or LF. If the record fits in several places, it's the last. `show` prints a padded file's credits without its comments, and `set`, `strip` and count repairs are refused until you remove the padding:
 
     sauce repair dragon.ans --trim-padding
 
 That removes just the padding, and takes no other option. Anything else, such as a record that's cut short or has other bytes or more padding after it, counts as artwork, so `set` adds a new record after it.
+
+A record's own text that spells SAUCE and two digits, just where a record could start, can't be told from a record. So a file titled `SAUCE00 demo` with 7 bytes of padding isn't called padded, and shows garbled credits. With more padding, trimming leaves 7 bytes of it. One titled `SAUCE01 demo` with just 7 has an unknown version.
 
 ## A failed save
 A failed save gives code 3, and leaves the old file or the new one, whole. If the disk fails just after the file is replaced, it's the new one. So whenever that's possible, `set`, `repair`, `strip` and `import` say that the file "may have changed". Look at it with `show` before you try again, or you could add a comment twice or strip an older record too.

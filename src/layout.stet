@@ -56,9 +56,7 @@ pub fn find_padding(file: [u8]) -> Size? {
   claim (result is not none) == rules.is_padded(file)
   claim if result is some(start) { rules.is_last_padding_start(file, start) }
 
-  if file.size < record_size or file[file.size - record_size..].starts_with(record_id) {
-    return none
-  }
+  if file.size < record_size or starts_like_record(file[file.size - record_size..]) { return none }
 
   for start in reverse max(record_size, file.size - max_padding_size)..file.size {
     if not padding_bytes.has(file[start]) { return none }
@@ -66,6 +64,11 @@ pub fn find_padding(file: [u8]) -> Size? {
   }
 
   none
+}
+
+// Padding can push a record's own text to where a record starts, so SAUCE alone isn't enough.
+fn starts_like_record(bytes: [u8]) -> Bool {
+  bytes.strip_prefix(record_id) is some(['0'..='9', '0'..='9', ..])
 }
 
 // A record with blank text, no comments and the data type "none".

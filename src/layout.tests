@@ -107,3 +107,29 @@ test "if a padded record fits in several places, it's the last" {
   expect find_padding(concat([original, [0x1a; 7]])) is none  // The last 128 bytes are a record.
   expect find_padding(concat([original, [0x1a; 8]])) == original.size + 7
 }
+
+test "a title's SAUCE only rules out padding if two digits follow" {
+  (title, is_padded) = each(
+    ("SAUCE", true),
+    ("SAUCE0", true),
+    ("SAUCE 0", true),
+    ("SAUCE/9", true),
+    ("SAUCE0:", true),
+    ("SAUCE01", false),
+    ("SAUCE90", false),
+  )
+
+  offset = each(0, 4, 28)
+  original = Sample { title: " ".repeat(offset) + title }.file()
+  file = original + List.filled(7 + offset, u8(0x1a))
+  expect if is_padded {
+    find_record(file) fails Padded { .. }
+  } else {
+    find_record(file) fails UnknownVersion { .. }
+  }
+
+  expect find_padding(file) == if is_padded { original.size } else { none }
+}
+
+// A version that isn't two digits is still unknown, if the file isn't padded.
+expect find_record(Sample { version: each("  ", "0x") }.file()) fails UnknownVersion { .. }

@@ -10,7 +10,13 @@ pub spec fn has_record(file: [u8]) -> Bool {
   has_sauce_id(file) and file[file.size - 123..file.size - 121] == "00".bytes
 }
 
-pub spec fn has_other_version(file: [u8]) -> Bool { has_sauce_id(file) and not has_record(file) }
+pub spec fn has_numbered_version(file: [u8]) -> Bool {
+  has_sauce_id(file) and 48 <= file[file.size - 123] <= 57 and 48 <= file[file.size - 122] <= 57
+}
+
+pub spec fn has_other_version(file: [u8]) -> Bool {
+  has_sauce_id(file) and not has_record(file) and not is_padded(file)
+}
 
 pub spec fn is_padding(byte: u8) -> Bool { byte == 0x1a or byte == 0 or byte == 13 or byte == 10 }
 
@@ -28,7 +34,7 @@ pub spec fn is_last_padding_start(file: [u8], start: Int) -> Bool {
 }
 
 pub spec fn is_padded(file: [u8]) -> Bool {
-  not has_sauce_id(file) and any start in 0..file.size { is_padding_start(file, start) }
+  not has_numbered_version(file) and any start in 0..file.size { is_padding_start(file, start) }
 }
 
 // The byte at this offset in the record.
