@@ -1688,3 +1688,79 @@ test "an import and its preview match a simple model" (
     expect saved() == Sample { title: title.text, count: u8(lines.size) }.file(lines)
   })
 }
+
+// The artwork `hello` and a mark, these comments and a record.
+fn credited_hello(title: Str, comments: [Str] = [], file_size: u32 = 11) -> List<u8> {
+  record = Sample { title, file_size, count: u8(comments.size) }.record()
+  concat([hello, "\u{1a}", comment_block(comments), record])
+}
+
+test "a repaired pack is corrected, stripped, trimmed and exported again" with scenarios {
+  scenarios.run(main, autostart: false, () => {
+    for name in ["bad.ans", "zero.ans", "pad.ans"] {
+      write_file(name, credited_hello("Dragon", ["hi"]))
+    }
+
+    write_file("none.ans", credited_hello("Dragon"))
+    older = concat([hello, "\u{1a}", Sample { title: "Old", file_size: 11, count: 9 }.record()])
+    write_file("two.ans", concat([older, "\u{1a}", Sample { file_size: 0 }.record()]))
+    write_file("mark.ans", credited_hello("Dragon", file_size: 12))
+    write_file("left.ans", concat([
+      hello,
+      "\u{1a}",
+      comment_block(["hi"]),
+      Sample { file_size: 81 }.record(),
+    ]))
+    write_file("hot.ans", concat([credited_hello("HOT SAUCE"), [0x1a; 11]]))
+
+    expect run_import(
+      sheet_header + """
+        bad.ans,damaged,Wyrm,Ann,ACiD,'1996-02-29,
+        zero.ans,hidden comments,Dragon,Ann,ACiD,'1996-02-29,
+        pad.ans,padded,Dragon,Ann,ACiD,'1996-02-29,
+
+        """
+    )
+      == CommandResult {
+        stdout: "bad.ans: title: \"Dragon\" -> \"Wyrm\"\n1 changed, 2 unchanged\n",
+      }
+
+    refusal = run_import("file,status,comments\nnone.ans,damaged,Found\nbad.ans,damaged,Found\n")
+    expect refusal.exit_code == 2
+      and refusal.stdout == ""
+      and refusal.stderr.contains("export again")
+
+    expect run_import(
+      "file,status,comments\nnone.ans,damaged,Found\nzero.ans,ok,\npad.ans,padded,hi\n"
+    )
+      == CommandResult {
+        stdout: """
+          none.ans: comment 1: none -> "Found"
+          zero.ans: comment 1: "hi" -> none
+          2 changed, 1 unchanged
+
+          """,
+      }
+
+    for (name, warning) in [
+      ("two.ans", record_warning),
+      ("mark.ans", mark_warning),
+      ("left.ans", comments_warning),
+    ] {
+      expect run_command("strip {name}") == CommandResult { stderr: warning.replace("a.ans", name) }
+    }
+
+    expect run_command("repair hot.ans --trim-padding") == CommandResult {}
+    expect run_command("export bad.ans pad.ans hot.ans two.ans mark.ans") == CommandResult {
+      exit_code: 1,
+      stdout: sheet_header + """
+        bad.ans,ok,Wyrm,Ann,ACiD,'1996-02-29,hi
+        pad.ans,ok,Dragon,Ann,ACiD,'1996-02-29,hi
+        hot.ans,ok,HOT SAUCE,Ann,ACiD,'1996-02-29,
+        two.ans,damaged,Old,Ann,ACiD,'1996-02-29,
+        mark.ans,no record,,,,,
+
+        """,
+    }
+  })
+}
