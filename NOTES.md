@@ -1,7 +1,7 @@
 # Notes
 
 ## Open questions about the spec
-- **Should a row whose status is `unknown version` be protected too?** Its export has every cell empty, and only `damaged`, `hidden comments` and `padded` count for rule 16. So if the file is mended with another tool, importing that row blanks its credits and removes its comments. The changes are printed.
+None.
 
 ## Rules that must always hold
 1. No edit changes, moves or drops a byte of my artwork. With `--fix-size`, I say where it ends.
@@ -53,3 +53,7 @@
 - "May have changed" follows any "the system reported an error" once the new bytes were being saved, even if the file turns out the same. A full disk, a denial or a failure to read the file at first leaves it as it was, and gets no such warning.
 - `import` syncs the folder of a file with nothing asked, so that a second run makes an interrupted save last. If the disk fails there, that's a failed save.
 - If a file changes between its row's check and its save, the row is worked out again, and what's printed is what was saved. If the row would then be refused, that's a failed save.
+- A row whose status is `unknown version` is unprotected, like any older row. If its file is mended, that row blanks the credits and comments, so export again.
+- A sheet can tag any file inside the current folder, even a script or the sheet itself, so preview someone else's sheet first.
+- `show` and `export` read whole files too, and running out of memory exits with 102.
+- An edit clears the setuid, setgid and sticky bits, and undoes a chmod that's made while it runs.
