@@ -998,6 +998,16 @@ test "whatever comes before the record, strip gives just the warnings that are d
   )
 }
 
+test "strip doesn't guess where the artwork ends if the count is damaged" with scenarios {
+  with_file(Sample { count: 9 }.file(["One", "Two"]), () => {
+    expect_refused(
+      "strip a.ans",
+      1,
+      "a comment count of 9 points outside the file, so the artwork's end is unknown",
+    )
+  })
+}
+
 test "strip refuses a doubtful file just as a comment edit does" with scenarios {
   contents = each(
     lair(count: 9),
@@ -1071,6 +1081,29 @@ const exported_pack = sheet_header + first_row + """
   new.ans,unknown version,,,,,
 
   """
+
+test "show prints what it can of a file of each status" with scenarios {
+  with_pack(() => {
+    expect run_command("show bad.ans zero.ans gone.ans pad.ans new.ans plain.txt")
+      == CommandResult {
+        exit_code: 3,
+        stdout: shown_credits.replace("a.ans", "bad.ans")
+          + shown_credits.replace("a.ans", "zero.ans")
+          + shown_credits.replace("a.ans", "pad.ans").replace("Dragon", "'Tis")
+          + "plain.txt\n  no SAUCE record\n",
+        stderr: """
+          sauce: bad.ans: damaged: a comment count of 9 points outside the file
+          sauce: bad.ans: `sauce repair FILE --comment-count 1` reads 1 line after a COMNT as comments
+          sauce: bad.ans: `sauce repair FILE --comment-count 0` treats everything before the record as artwork
+          sauce: zero.ans: note: the comment count is 0, but a count of 1 would reach a COMNT marker
+          sauce: gone.ans: no such file or folder
+          sauce: pad.ans: the record is followed by 40 bytes {padding_advice}
+          sauce: new.ans: the record has version "01", and only 00 is understood
+
+          """,
+      }
+  })
+}
 
 test "export lists a file of each status" with scenarios {
   with_pack(() => {
@@ -1250,6 +1283,26 @@ test "such a row may give a file its first comments, and an ok row may remove th
     }
 
     expect run_import(text) == CommandResult { stdout: "0 changed, 3 unchanged\n" }
+  })
+}
+
+test "an unknown version's old row blanks the file once that's mended" with scenarios {
+  contents = Sample { count: 2 }.file(["One", "Two"])
+  with_file(contents, () => {
+    expect run_import("{sheet_header}a.ans,unknown version,,,,,\n", "--dry-run") == CommandResult {
+      stdout: """
+        a.ans: title: "Dragon" -> ""
+        a.ans: author: "Ann" -> ""
+        a.ans: group: "ACiD" -> ""
+        a.ans: date: "1996-02-29" -> ""
+        a.ans: comment 1: "One" -> none
+        a.ans: comment 2: "Two" -> none
+        1 changed, 0 unchanged
+
+        """,
+    }
+
+    expect saved() == contents
   })
 }
 
