@@ -2,14 +2,13 @@
 import cli
 import file_details
 import io
-import printf
 import system
 import ./edits { Changes, CommentError, HiddenComments, NoRecord, NotPadded }
 import ./layout { Damage, Padded, UnknownVersion }
 import ./links { Route }
 import ./listing { Listing }
 import ./options { BadOption, ImportOptions, RepairOptions, SetOptions }
-import ./report
+import ./report { Message }
 import ./revisions { BadCell, Summary }
 import ./rules
 import ./sheet { BadSheet, Outside, Row, RowProblem }
@@ -56,19 +55,18 @@ const exit_bad_command: u8 = 2  // cli.report returns this too.
 const exit_file_error: u8 = 3
 
 // Prints a message on standard error. The subject names the file that it's about.
-fn tell(subject: Str, message: Str) {
-  Log.line("sauce: {system.unquoted_line("{subject}: {message}")}")
+fn tell(subject: Str, message: Message) {
+  tell_line(subject, message.text)
+  for line in message.advice { tell_line(subject, line) }
 }
 
-fn complain(exit_code: u8, subject: Str, message: Str) -> u8 {
+fn tell_line(subject: Str, line: Str) {
+  Log.line("sauce: {system.unquoted_line("{subject}: {line}")}")
+}
+
+fn complain(exit_code: u8, subject: Str, message: Message) -> u8 {
   tell(subject, message)
   exit_code
-}
-
-// Follows a message about damage with the way to overrule it, if there is one.
-fn tell_damage(subject: Str, damage: Damage, message: Str) {
-  tell(subject, message)
-  if report.overruling(damage) is some(advice) { tell(subject, advice) }
 }
 
 fn report_file_error(error: io.Error) -> u8 {
@@ -80,10 +78,7 @@ data MaybeSaved { error: io.Error }
 
 fn report_maybe_saved(subject: Str, failure: MaybeSaved) -> u8 {
   exit_code = report_file_error(io.Error { ..failure.error, path: subject })
-  tell(
-    subject,
-    "the file may have changed, so look at it with `sauce show FILE` before trying again",
-  )
+  tell(subject, report.maybe_saved())
   exit_code
 }
 
@@ -140,15 +135,14 @@ fn show(file: cli.File) -> u8 {
 
   print_name(file)
   record = found else {
-    Console.print("  no SAUCE record")
+    Console.print(report.no_record_row)
     return 0
   }
 
   print_rows(report.credits(record))
   parts = layout.split(contents) catch Damage(damage) {
-    tell_damage(file.text(), damage, "damaged: {report.damage(damage)}")
-    for line in report.repairs(layout.counts_with_marker(contents)) { tell(file.text(), line) }
-    return exit_damaged
+    counts = layout.counts_with_marker(contents)
+    return complain(exit_damaged, file.text(), report.damaged(damage, counts))
   }
 
   print_rows(report.comments(parts.comment_lines))
@@ -159,10 +153,10 @@ fn show(file: cli.File) -> u8 {
   0
 }
 
-fn print_name(file: cli.File) { Console.print(printf.replace_control_chars(file.text())) }
+fn print_name(file: cli.File) { Console.print(report.file_name(file.text())) }
 
 fn print_rows(rows: [Text]) {
-  for row in rows { Console.print("  {row}") }
+  for row in rows { Console.print(row) }
 }
 
 // Carries on past a bad file, and returns the highest exit code.
@@ -172,8 +166,8 @@ fn show_all(files: [cli.File]) -> u8 {
   exit_code
 }
 
-fn refuse(exit_code: u8, subject: Str, reason: Str) -> u8 {
-  complain(exit_code, subject, "not changed: {reason}")
+fn refuse(exit_code: u8, subject: Str, reason: Message) -> u8 {
+  complain(exit_code, subject, report.not_changed(reason))
 }
 
 // Runs an edit, says why if it's refused, and returns the exit code.
@@ -187,25 +181,14 @@ fn attempt_edit(
       MaybeSaved(failure) => report_maybe_saved(subject, failure)
       UnknownVersion(problem) => refuse(exit_damaged, subject, report.unknown_version(problem))
       Padded(padded) => refuse(exit_damaged, subject, report.padded(padded))
-      Damage(found) => {
-        tell_damage(
-          subject,
-          found,
-          "not changed: {report.damage(found)}, so the artwork's end is unknown",
-        )
-        exit_damaged
-      }
-      HiddenComments(hidden) => {
-        tell(subject, "not changed: the comment count is 0, but there seem to be comments")
-        for line in report.hidden_comment_repairs(hidden.counts) { tell(subject, line) }
-        exit_damaged
-      }
+      Damage(found) => refuse(exit_damaged, subject, report.unknown_end(found))
+      HiddenComments(found) => refuse(exit_damaged, subject, report.hidden_comments(found))
       CommentError(problem) => refuse(exit_bad_command, subject, report.comment_error(problem))
-      NoRecord(_) => refuse(exit_bad_command, subject, "there's no SAUCE record")
+      NoRecord(_) => refuse(exit_bad_command, subject, report.no_record())
       BadCell(cell) => refuse(exit_bad_command, subject, report.bad_cell(cell))
       RowProblem(problem) => refuse(exit_bad_command, subject, report.row_problem(problem))
       Outside(way) => complain(exit_file_error, subject, report.outside(way))
-      LinkLeadsOutside(_) => refuse(exit_file_error, subject, report.link_leads_outside)
+      LinkLeadsOutside(_) => refuse(exit_file_error, subject, report.link_leads_outside())
     }
   }
 
@@ -231,11 +214,11 @@ fn set(file: cli.File, wanted: SetOptions) -> u8 {
   claim (result == 0) == (io.update returned _)
 
   changes = wanted.changes() catch BadOption(e) {
-    return refuse(exit_bad_command, file.text(), "{e.name} {report.misfit(e.misfit)}")
+    return refuse(exit_bad_command, file.text(), report.bad_option(e))
   }
 
   if changes == Changes {} {
-    return refuse(exit_bad_command, file.text(), "no change was asked for")
+    return refuse(exit_bad_command, file.text(), report.nothing_asked())
   }
 
   var damage: Damage? = none
@@ -250,9 +233,7 @@ fn set(file: cli.File, wanted: SetOptions) -> u8 {
     return report_file_error(e)
   }
 
-  if exit_code == 0 and damage is some(found) {
-    tell_damage(file.text(), found, "saved, but still damaged: {report.damage(found)}")
-  }
+  if exit_code == 0 and damage is some(found) { tell(file.text(), report.saved_but_damaged(found)) }
 
   exit_code
 }
@@ -270,18 +251,14 @@ fn repair(file: cli.File, wanted: RepairOptions) -> u8 {
     return match e {
       io.Error(error) => report_file_error(error)
       MaybeSaved(failure) => report_maybe_saved(file.text(), failure)
-      LinkLeadsOutside(_) => refuse(exit_file_error, file.text(), report.link_leads_outside)
+      LinkLeadsOutside(_) => refuse(exit_file_error, file.text(), report.link_leads_outside())
       UnknownVersion(problem) => refuse(exit_damaged, file.text(), report.unknown_version(problem))
       Padded(padded) => refuse(exit_damaged, file.text(), report.padded(padded))
       Damage(found) if wanted.fix_size =>
-        refuse(exit_bad_command, file.text(), "even with --fix-size, {report.damage(found)}")
-      Damage(found) => {
-        tell_damage(file.text(), found, "not changed: {report.damage(found)}")
-        exit_bad_command
-      }
-      NoRecord(_) => refuse(exit_bad_command, file.text(), "there's no SAUCE record to repair")
-      NotPadded(_) =>
-        refuse(exit_bad_command, file.text(), "there's no padded SAUCE record to trim")
+        refuse(exit_bad_command, file.text(), report.bad_with_own_size(found))
+      Damage(found) => refuse(exit_bad_command, file.text(), report.bad_count(found))
+      NoRecord(_) => refuse(exit_bad_command, file.text(), report.no_record_to_repair())
+      NotPadded(_) => refuse(exit_bad_command, file.text(), report.not_padded())
     }
   }
 
@@ -302,7 +279,7 @@ fn strip(file: cli.File) -> u8 {
       (edits.strip(before), edits.leftovers(before))
     })
 
-    for found in leftovers { tell(file.text(), "stripped, but {report.leftover(found)}") }
+    for found in leftovers { tell(file.text(), report.leftover(found)) }
   }) catch e {
     report_file_error(e)
   }
@@ -315,11 +292,8 @@ fn export_file(file: cli.File) -> u8 {
     path == file.path() and result == if is_bad { 1 } else { 0 }
   }
 
-  name = system.raw_name_bytes(file.text()).into_text() else return complain(
-    exit_file_error,
-    file.text(),
-    "the name isn't UTF-8, so a sheet can't hold it",
-  )
+  name = system.raw_name_bytes(file.text()).into_text()
+    else return complain(exit_file_error, file.text(), report.name_not_utf8())
   listed = Listing.of(io.read(file.path()) catch e { return report_file_error(e) })
   Console.print(sheet.row(name, listed))
   if listed.status.is_bad { exit_damaged } else { 0 }
@@ -458,16 +432,14 @@ fn import_rows(rows: [Row], is_dry_run: Bool) -> u8 {
     changed_count += 1
   }
 
-  Console.print("{changed_count} changed, {rows.size - changed_count} unchanged")
+  Console.print(report.total(changed_count, rows.size - changed_count))
   0
 }
 
 fn print_summary(row: Row, summary: Summary) {
-  name = printf.replace_control_chars(row.name)
-  for difference in summary.differences { Console.print("{name}: {report.difference(difference)}") }
-  if summary.damage is some(found) {
-    tell_damage(report.row_subject(row), found, "still damaged: {report.damage(found)}")
-  }
+  name = report.file_name(row.name)
+  for difference in summary.differences { Console.print(report.difference(name, difference)) }
+  if summary.damage is some(found) { tell(report.row_subject(row), report.still_damaged(found)) }
 }
 
 fn import_sheet(file: cli.File, wanted: ImportOptions) -> u8 {

@@ -1,10 +1,18 @@
-// What the command tells its user about a file.
+// The wording of all that the commands tell their user, apart from a sheet's rows and the help.
+import printf
 import ./cp437
-import ./edits { CommentError, Leftover }
+import ./edits { CommentError, HiddenComments, Leftover }
 import ./fields { Misfit }
 import ./layout { Damage, Field, Padded, UnknownVersion }
+import ./options { BadOption }
 import ./revisions { BadCell, Difference, Place }
 import ./sheet { BadSheet, Outside, Row, RowProblem }
+
+// Lines for standard output.
+
+pub fn file_name(name: Str) -> Text { printf.replace_control_chars(name) }
+
+pub const no_record_row = "  no SAUCE record"
 
 // Lists a record's credits, with a line for each.
 pub fn credits(record: [u8]) -> List<Text> {
@@ -20,7 +28,7 @@ pub fn comments(lines: [u8]) -> List<Text> {
   rows
 }
 
-fn row(label: Str, text: Str) -> Text { "{label.pad_end(13)}{text}".trim_end() }
+fn row(label: Str, text: Str) -> Text { "  {label.pad_end(13)}{text}".trim_end() }
 
 fn field_text(field: Field, record: [u8]) -> Text {
   stored = field.bytes_in(record)
@@ -29,16 +37,115 @@ fn field_text(field: Field, record: [u8]) -> Text {
   if is_bad_date { "{text} (not a valid date)" } else { text }
 }
 
-pub fn unknown_version(problem: UnknownVersion) -> Text {
-  "the record has version \"{cp437.decode(problem.version)}\", and only 00 is understood"
+pub fn difference(shown_name: Str, found: Difference) -> Text {
+  (before, after) = (quoted_or_none(found.before), quoted_or_none(found.after))
+  "{shown_name}: {place_name(found.place)}: {before} -> {after}"
 }
 
-pub fn padded(found: Padded) -> Text {
+fn place_name(place: Place) -> Text {
+  match place {
+    :credit(field) => field.name
+    :comment(number) => "comment {number}"
+  }
+}
+
+fn quoted_or_none(text: Text?) -> Text {
+  if text is some(shown) { "\"{shown}\"" } else { "none" }
+}
+
+pub fn total(changed: Int, unchanged: Int) -> Text { "{changed} changed, {unchanged} unchanged" }
+
+// Messages for standard error.
+
+// Each piece of advice gets a line of its own, after the text.
+pub data Message { text: Text, advice: List<Text> = [] }
+
+pub fn Message.new(take text: Text) -> Message { Message { text } }
+
+pub fn row_subject(sheet_row: Row) -> Text {
+  number = "row {sheet_row.number}"
+  if sheet_row.name.is_empty() { number } else { "{number}: {sheet_row.name}" }
+}
+
+pub fn not_changed(reason: Message) -> Message {
+  Message { text: "not changed: {reason.text}", advice: reason.advice }
+}
+
+pub fn maybe_saved() -> Message {
+  Message("the file may have changed, so look at it with `sauce show FILE` before trying again")
+}
+
+pub fn outside(way: Outside) -> Message {
+  Message(match way {
+    :by_name => "the name is absolute or has \"..\", so it could lead outside the current folder"
+    // The library fails in the same way for such a link and for a folder that can't be entered.
+    :by_link => "a link leads outside the current folder, or access is denied"
+  })
+}
+
+pub fn link_leads_outside() -> Message {
+  Message("a symbolic link leads outside the current folder, so name the link's target")
+}
+
+// Messages about a record.
+
+pub fn no_record() -> Message { Message("there's no SAUCE record") }
+
+pub fn no_record_to_repair() -> Message { Message("there's no SAUCE record to repair") }
+
+pub fn not_padded() -> Message { Message("there's no padded SAUCE record to trim") }
+
+pub fn unknown_version(found: UnknownVersion) -> Message {
+  Message("the record has version \"{cp437.decode(found.version)}\", and only 00 is understood")
+}
+
+pub fn padded(found: Padded) -> Message {
   amount = if found.padding_size == 1 { "1 byte" } else { "{found.padding_size} bytes" }
-  "the record is followed by {amount} of padding, which `sauce repair FILE --trim-padding` removes"
+  Message(
+    "the record is followed by {amount} of padding, which `sauce repair FILE --trim-padding` removes"
+  )
 }
 
-pub fn damage(found: Damage) -> Text {
+pub fn leftover(found: Leftover) -> Message { Message("stripped, but {leftover_text(found)}") }
+
+table leftover_text(found: Leftover) -> Str {
+  :older_record  => "the file still has an older record"
+  :counted_mark  => "a last 0x1A stayed, since the record's file size counted it as artwork"
+  :comment_block => "the file ends with COMNT and whole lines, which may be old comments"
+}
+
+// Messages about a comment count.
+
+// Lists the ways to repair the file, given the counts that would reach a marker.
+pub fn damaged(found: Damage, counts: [u8]) -> Message {
+  var advice = overruling(found) + counts.map(count_repair)
+  advice.push(
+    "`sauce repair FILE --comment-count 0` treats everything before the record as artwork"
+  )
+  Message { text: "damaged: {damage(found)}", advice }
+}
+
+pub fn unknown_end(found: Damage) -> Message {
+  Message { text: "{damage(found)}, so the artwork's end is unknown", advice: overruling(found) }
+}
+
+pub fn saved_but_damaged(found: Damage) -> Message {
+  Message { text: "saved, but still damaged: {damage(found)}", advice: overruling(found) }
+}
+
+pub fn still_damaged(found: Damage) -> Message {
+  Message { text: "still damaged: {damage(found)}", advice: overruling(found) }
+}
+
+pub fn bad_count(found: Damage) -> Message {
+  Message { text: damage(found), advice: overruling(found) }
+}
+
+pub fn bad_with_own_size(found: Damage) -> Message {
+  Message("even with --fix-size, {damage(found)}")
+}
+
+fn damage(found: Damage) -> Text {
   place = match found.problem {
     :outside_file => "outside the file"
     :no_marker => "to a spot without the COMNT marker"
@@ -50,17 +157,44 @@ pub fn damage(found: Damage) -> Text {
 }
 
 // Says how to overrule the damage, if the count does reach a marker.
-pub fn overruling(found: Damage) -> Text? {
+fn overruling(found: Damage) -> List<Text> {
   match found.problem {
-    :outside_file | :no_marker => none
-    :inside_artwork | :before_mark => "the lines after that COMNT could be artwork. If you're sure that they're comments, run {fix_size_command(found.count)}"
+    :outside_file | :no_marker => []
+    :inside_artwork | :before_mark => [
+      "the lines after that COMNT could be artwork. If you're sure that they're comments, run {fix_size_command(found.count)}",
+    ]
   }
+}
+
+pub fn uncounted_comments(count: u8) -> Message {
+  Message("note: the comment count is 0, but a count of {count} would reach a COMNT marker")
+}
+
+// Lists the ways to settle whether a count of 0 hides comments. A plain repair to 0 wouldn't.
+pub fn hidden_comments(found: HiddenComments) -> Message {
+  var advice = found.counts.map(count_repair)
+  advice.push("{fix_size_command(0)} keeps everything before the record as artwork")
+  Message { text: "the comment count is 0, but there seem to be comments", advice }
+}
+
+fn count_repair(count: u8) -> Text {
+  "`sauce repair FILE --comment-count {count}` reads {Int(count).with_noun("line", "lines")} after a COMNT as comments"
 }
 
 fn fix_size_command(count: u8) -> Text { "`sauce repair FILE --comment-count {count} --fix-size`" }
 
-// Finishes a sentence that starts with an option's name.
-pub fn misfit(problem: Misfit) -> Text {
+// Messages about what an option or a cell asks for.
+
+pub fn nothing_asked() -> Message { Message("no change was asked for") }
+
+pub fn bad_option(option: BadOption) -> Message { Message("{option.name} {misfit(option.misfit)}") }
+
+pub fn bad_cell(cell: BadCell) -> Message {
+  Message("{place_name(cell.place)} {misfit(cell.misfit)}")
+}
+
+// Finishes a sentence that starts with an option's or a cell's name.
+fn misfit(problem: Misfit) -> Text {
   match problem {
     :too_long(size, width) => "has {size} characters, and only {width} fit"
     :no_such_character(char) => {
@@ -75,93 +209,36 @@ fn character_name(char: Char) -> Text {
   if char.is_unsafe_to_print() { code } else { "{char} ({code})" }
 }
 
-pub fn comment_error(problem: CommentError) -> Text {
-  match problem {
+pub fn comment_error(problem: CommentError) -> Message {
+  Message(match problem {
     :no_such_comment(number) => "there's no comment {number}"
     :too_many(count) => "that makes {count} comments, and only {u8.max_value()} fit"
     :stale_size(count) => "the record's file size is wrong, and would make these comments look like artwork. {fix_size_command(count)} corrects it"
-  }
+  })
 }
 
-// Lists the ways to repair a file, given the counts that would reach a marker.
-pub fn repairs(counts: [u8]) -> List<Text> {
-  var lines = counts.map(count_repair)
-  lines.push("`sauce repair FILE --comment-count 0` treats everything before the record as artwork")
-  lines
-}
+// Messages about a sheet.
 
-// Lists the ways to settle whether a count of 0 hides comments. A plain repair to 0 wouldn't.
-pub fn hidden_comment_repairs(counts: [u8]) -> List<Text> {
-  var lines = counts.map(count_repair)
-  lines.push("{fix_size_command(0)} keeps everything before the record as artwork")
-  lines
-}
+pub fn name_not_utf8() -> Message { Message("the name isn't UTF-8, so a sheet can't hold it") }
 
-fn count_repair(count: u8) -> Text {
-  "`sauce repair FILE --comment-count {count}` reads {Int(count).with_noun("line", "lines")} after a COMNT as comments"
-}
-
-pub fn uncounted_comments(count: u8) -> Text {
-  "note: the comment count is 0, but a count of {count} would reach a COMNT marker"
-}
-
-pub table leftover(found: Leftover) -> Str {
-  :older_record  => "the file still has an older record"
-  :counted_mark  => "a last 0x1A stayed, since the record's file size counted it as artwork"
-  :comment_block => "the file ends with COMNT and whole lines, which may be old comments"
-}
-
-pub fn bad_sheet(problem: BadSheet) -> Text {
-  match problem {
+pub fn bad_sheet(problem: BadSheet) -> Message {
+  Message(match problem {
     :not_utf8 => "the sheet isn't UTF-8"
     :empty => "the sheet is empty"
     :bad_quoting(number, kind) => "row {number}: {kind.message()}"
     :unknown_column(name) => "the header has an unknown column, \"{name}\""
     :repeated_column(name) => "the header repeats the column \"{name}\""
     :no_file_column => "the header has no \"file\" column"
-  }
+  })
 }
 
-pub fn row_subject(sheet_row: Row) -> Text {
-  number = "row {sheet_row.number}"
-  if sheet_row.name.is_empty() { number } else { "{number}: {sheet_row.name}" }
-}
-
-pub fn row_problem(problem: RowProblem) -> Text {
-  match problem {
+pub fn row_problem(problem: RowProblem) -> Message {
+  Message(match problem {
     :no_name => "the row names no file"
     :cell_count(found, expected) => {
       "the row has {found.with_noun("cell", "cells")}, and the header has {expected}"
     }
     :same_file(number) => "row {number} is for the same file"
     :unseen_comments => "the file has comments that this row's export left out, so export again"
-  }
-}
-
-pub fn outside(way: Outside) -> Text {
-  match way {
-    :by_name => "the name is absolute or has \"..\", so it could lead outside the current folder"
-    // The library fails in the same way for such a link and for a folder that can't be entered.
-    :by_link => "a link leads outside the current folder, or access is denied"
-  }
-}
-
-pub const link_leads_outside =
-  "a symbolic link leads outside the current folder, so name the link's target"
-
-pub fn bad_cell(cell: BadCell) -> Text { "{place_name(cell.place)} {misfit(cell.misfit)}" }
-
-pub fn difference(found: Difference) -> Text {
-  "{place_name(found.place)}: {quoted_or_none(found.before)} -> {quoted_or_none(found.after)}"
-}
-
-fn place_name(place: Place) -> Text {
-  match place {
-    :credit(field) => field.name
-    :comment(number) => "comment {number}"
-  }
-}
-
-fn quoted_or_none(text: Text?) -> Text {
-  if text is some(shown) { "\"{shown}\"" } else { "none" }
+  })
 }
