@@ -90,8 +90,8 @@ pub fn apply(file: [u8], changes: Changes) -> List<u8> {
 
 pub type Repair = count(u8) | count_and_size(u8) | trim_padding
 
-pub data NoRecord {}
-pub data NotPadded {}
+// The damage is what the file would have with the count that was asked for.
+pub type RepairError = no_record | not_padded | bad_count(Damage) | bad_with_own_size(Damage)
 
 pub fn repair(file: [u8], wanted: Repair) -> List<u8> {
   claim succeeds == match wanted {
@@ -132,8 +132,8 @@ pub fn repair(file: [u8], wanted: Repair) -> List<u8> {
 // Stores a comment count that the user chose, if it fits the file. Only that byte changes, so a
 // repair can be corrected by another.
 fn repair_count(file: [u8], count: u8) -> List<u8> {
-  if layout.find_record(file) is none { fail NoRecord {} }
-  if layout.check_count(file, count) is some(damage) { fail damage }
+  if layout.find_record(file) is none { fail RepairError.no_record }
+  if layout.check_count(file, count) is some(damage) { fail RepairError.bad_count(damage) }
 
   var repaired = copy file
   repaired[file.size - record_size + layout.count_offset] = count
@@ -142,21 +142,28 @@ fn repair_count(file: [u8], count: u8) -> List<u8> {
 
 // Takes the user's word on where the artwork ends, whatever the old size says.
 fn repair_count_and_size(file: [u8], count: u8) -> List<u8> {
-  if layout.find_record(file) is none { fail NoRecord {} }
-  size = layout.size_for_count(file, count)
+  if layout.find_record(file) is none { fail RepairError.no_record }
+  size = layout.size_for_count(file, count) catch damage {
+    fail RepairError.bad_with_own_size(damage)
+  }
 
   var repaired = copy file
   record_start = file.size - record_size
   repaired.store_le32(record_start + layout.file_size_offset, size)
   repaired[record_start + layout.count_offset] = count
-  if layout.check_count(repaired, count) is some(damage) { fail damage }
+  if layout.check_count(repaired, count) is some(damage) {
+    fail RepairError.bad_with_own_size(damage)
+  }
+
   repaired
 }
 
 fn trim_padding(file: [u8]) -> List<u8> {
-  start = layout.find_padding(file) else fail NotPadded {}
+  start = layout.find_padding(file) else fail RepairError.not_padded
   copy file[..start]
 }
+
+pub data NoRecord {}
 
 // Removes the record, its comments and the end-of-file mark before them.
 pub fn strip(file: [u8]) -> List<u8> {

@@ -8,6 +8,12 @@ import system
 // Linux takes any more for a loop.
 const max_links = 40
 
+// How a name could lead a save out of the current folder.
+pub type Outside =
+  | row_name    // A row's name is absolute or has "..".
+  | row_link    // A row's name goes through a link that leaves, even if it comes back.
+  | typed_link  // A name on the command line goes through a link inside, and ends up outside.
+
 // What was found by following a name from the current folder, as far as it could be followed.
 pub data Route {
   has_left: Bool = false,  // Some step was outside, even if a later one came back.

@@ -1,17 +1,22 @@
-// The sauce command. This is the only module that reads or writes a file, or prints.
+// The sauce command.
 import cli
 import file_details
 import io
 import system
-import ./edits { Changes, CommentError, HiddenComments, NoRecord, NotPadded }
+import ./edits { Changes, NoRecord, RepairError }
 import ./layout { Damage, Padded, UnknownVersion }
-import ./links { Route }
+import ./links { Outside, Route }
 import ./listing { Listing }
-import ./options { BadOption, ImportOptions, RepairOptions, SetOptions }
-import ./report { Message }
-import ./revisions { BadCell, Summary }
+import ./options { ImportOptions, RepairOptions, SetOptions }
+import ./outcomes {
+  Refusal, attempt, complain, complain_of_file, exit_bad_command, exit_damaged, exit_file_error,
+  tell,
+}
+import ./report { Subject }
+import ./revisions { Revision, RevisionError, Summary }
 import ./rules
-import ./sheet { BadSheet, Outside, Row, RowProblem }
+import ./saving { save_edit }
+import ./sheet { BadSheet, Row }
 
 // Shows and corrects the SAUCE credits of text art, and never changes the artwork.
 type Command =
@@ -50,65 +55,6 @@ claim before import_sheet(file, wanted) {
   any cli.read<Command>(_, _, _, _, _) returned command { command == :import(file, wanted) }
 }
 
-const exit_damaged: u8 = 1
-const exit_bad_command: u8 = 2  // cli.report returns this too.
-const exit_file_error: u8 = 3
-
-// Prints a message on standard error. The subject names the file that it's about.
-fn tell(subject: Str, message: Message) {
-  tell_line(subject, message.text)
-  for line in message.advice { tell_line(subject, line) }
-}
-
-fn tell_line(subject: Str, line: Str) {
-  Log.line("sauce: {system.unquoted_line("{subject}: {line}")}")
-}
-
-fn complain(exit_code: u8, subject: Str, message: Message) -> u8 {
-  tell(subject, message)
-  exit_code
-}
-
-fn report_file_error(error: io.Error) -> u8 {
-  io.report(exit_file_error, "sauce: {system.unquoted_line(error.unquoted())}")
-}
-
-// A save failed, but perhaps only after it had replaced the file.
-data MaybeSaved { error: io.Error }
-
-fn report_maybe_saved(subject: Str, failure: MaybeSaved) -> u8 {
-  exit_code = report_file_error(io.Error { ..failure.error, path: subject })
-  tell(subject, report.maybe_saved())
-  exit_code
-}
-
-// Saves the bytes that `work` makes of a file's, and returns what it found out along with them.
-fn save_edit<T: Owned + Copy + Equal, E>(
-  path: Path,
-  work: readonly fn([u8]) -> (List<u8>, T) fails E,
-) -> T {
-  var findings: T? = none
-  io.update(path, contents => {
-    claim if succeeds {
-      contents is some(before)
-        and work(before) returns answer
-        and result == answer.0
-        and findings == answer.1
-    }
-
-    findings = none  // This runs again if the file changes meanwhile.
-    (edited, found) = work(contents else fail io.error(path, :missing))
-    findings = found
-    edited
-  }) catch io.Error(error) {
-    // The library gives this reason for any failure that may have come after the replacement.
-    if findings is not none and error.reason == :other { fail MaybeSaved { error } }
-    fail error
-  }
-
-  findings else panic("a file was saved without being edited")
-}
-
 fn show(file: cli.File) -> u8 {
   claim never uses files except [files.read]
   claim every io.read(path, _) returned bytes {
@@ -120,15 +66,15 @@ fn show(file: cli.File) -> u8 {
     (report.uncounted_comments called) == rules.hides_comments(bytes)
   }
 
-  contents = io.read(file.path()) catch e { return report_file_error(e) }
+  subject = Subject.file(file.text())
+  contents = io.read(file.path()) catch e { return complain_of_file(subject, e) }
   found = layout.find_record(contents) catch e {
     return match e {
-      UnknownVersion(problem) =>
-        complain(exit_damaged, file.text(), report.unknown_version(problem))
+      UnknownVersion(problem) => complain(exit_damaged, subject, report.unknown_version(problem))
       Padded(padded) => {
         print_name(file)
         print_rows(report.credits(padded.record))
-        complain(exit_damaged, file.text(), report.padded(padded))
+        complain(exit_damaged, subject, report.padded(padded))
       }
     }
   }
@@ -142,13 +88,11 @@ fn show(file: cli.File) -> u8 {
   print_rows(report.credits(record))
   parts = layout.split(contents) catch Damage(damage) {
     counts = layout.counts_with_marker(contents)
-    return complain(exit_damaged, file.text(), report.damaged(damage, counts))
+    return complain(exit_damaged, subject, report.damaged(damage, counts))
   }
 
   print_rows(report.comments(parts.comment_lines))
-  for count in layout.hidden_counts(contents) {
-    tell(file.text(), report.uncounted_comments(count))
-  }
+  for count in layout.hidden_counts(contents) { tell(subject, report.uncounted_comments(count)) }
 
   0
 }
@@ -166,41 +110,10 @@ fn show_all(files: [cli.File]) -> u8 {
   exit_code
 }
 
-fn refuse(exit_code: u8, subject: Str, reason: Message) -> u8 {
-  complain(exit_code, subject, report.not_changed(reason))
-}
-
-// Runs an edit, says why if it's refused, and returns the exit code.
-fn attempt_edit(
-  subject: Str,
-  work: fn() fails io.Error | MaybeSaved | UnknownVersion | Padded | Damage | HiddenComments | CommentError | NoRecord | BadCell | RowProblem | Outside | LinkLeadsOutside,
-) -> u8 fails io.Error {
-  work() catch e {
-    return match e {
-      io.Error(error) => fail error
-      MaybeSaved(failure) => report_maybe_saved(subject, failure)
-      UnknownVersion(problem) => refuse(exit_damaged, subject, report.unknown_version(problem))
-      Padded(padded) => refuse(exit_damaged, subject, report.padded(padded))
-      Damage(found) => refuse(exit_damaged, subject, report.unknown_end(found))
-      HiddenComments(found) => refuse(exit_damaged, subject, report.hidden_comments(found))
-      CommentError(problem) => refuse(exit_bad_command, subject, report.comment_error(problem))
-      NoRecord(_) => refuse(exit_bad_command, subject, report.no_record())
-      BadCell(cell) => refuse(exit_bad_command, subject, report.bad_cell(cell))
-      RowProblem(problem) => refuse(exit_bad_command, subject, report.row_problem(problem))
-      Outside(way) => complain(exit_file_error, subject, report.outside(way))
-      LinkLeadsOutside(_) => refuse(exit_file_error, subject, report.link_leads_outside())
-    }
-  }
-
-  0
-}
-
 // The limits don't let a save follow a link in the current folder to a file outside it.
-data LinkLeadsOutside {}
-
 fn path_to_edit(file: cli.File) -> Path {
   route = Route.of(file.text())
-  if route.has_inner_link and route.ends_outside { fail LinkLeadsOutside {} }
+  if route.has_inner_link and route.ends_outside { fail Outside.typed_link }
 
   // This fails quietly for a link that leads nowhere, where a save would print advice too.
   if route.link_count > 0 { _ = io.real_path(file.path()) }
@@ -213,29 +126,22 @@ fn set(file: cli.File, wanted: SetOptions) -> u8 {
   claim before edits.apply(_, asked) { options.asks_for(wanted, asked) }
   claim (result == 0) == (io.update returned _)
 
-  changes = wanted.changes() catch BadOption(e) {
-    return refuse(exit_bad_command, file.text(), report.bad_option(e))
-  }
+  subject = Subject.file(file.text())
+  attempt(subject, () => {
+    changes = wanted.changes() catch option { fail Refusal { reason: report.bad_option(option) } }
+    if changes == Changes {} { fail Refusal { reason: report.nothing_asked() } }
 
-  if changes == Changes {} {
-    return refuse(exit_bad_command, file.text(), report.nothing_asked())
-  }
+    damage = save_edit(path_to_edit(file), before => {
+      claim if succeeds { result.0 == edits.apply(before, changes) }
+      claim if succeeds { (result.1 is not none) == rules.is_damaged(before) }
 
-  var damage: Damage? = none
-  exit_code = attempt_edit(file.text(), () => damage = save_edit(path_to_edit(file), before => {
-    claim if succeeds { result.0 == edits.apply(before, changes) }
-    claim if succeeds { (result.1 is not none) == rules.is_damaged(before) }
+      edited = edits.apply(before, changes)
+      found = layout.check_count(edited, layout.comment_count(edited))
+      (edited, found)
+    })
 
-    edited = edits.apply(before, changes)
-    found = layout.check_count(edited, layout.comment_count(edited))
-    (edited, found)
-  })) catch e {
-    return report_file_error(e)
-  }
-
-  if exit_code == 0 and damage is some(found) { tell(file.text(), report.saved_but_damaged(found)) }
-
-  exit_code
+    if damage is some(found) { tell(subject, report.saved_but_damaged(found)) }
+  })
 }
 
 fn repair(file: cli.File, wanted: RepairOptions) -> u8 {
@@ -243,26 +149,15 @@ fn repair(file: cli.File, wanted: RepairOptions) -> u8 {
   claim before io.update(path, _, _, _) { path == file.path() }
   claim (result == 0) == (io.update returned _)
 
-  save_edit(path_to_edit(file), before => {
-    claim if succeeds { result.0 == edits.repair(before, wanted.repair()) }
+  attempt(:file(file.text()), () => {
+    save_edit(path_to_edit(file), before => {
+      claim if succeeds { result.0 == edits.repair(before, wanted.repair()) }
 
-    (edits.repair(before, wanted.repair()), ())
-  }) catch e {
-    return match e {
-      io.Error(error) => report_file_error(error)
-      MaybeSaved(failure) => report_maybe_saved(file.text(), failure)
-      LinkLeadsOutside(_) => refuse(exit_file_error, file.text(), report.link_leads_outside())
-      UnknownVersion(problem) => refuse(exit_damaged, file.text(), report.unknown_version(problem))
-      Padded(padded) => refuse(exit_damaged, file.text(), report.padded(padded))
-      Damage(found) if wanted.fix_size =>
-        refuse(exit_bad_command, file.text(), report.bad_with_own_size(found))
-      Damage(found) => refuse(exit_bad_command, file.text(), report.bad_count(found))
-      NoRecord(_) => refuse(exit_bad_command, file.text(), report.no_record_to_repair())
-      NotPadded(_) => refuse(exit_bad_command, file.text(), report.not_padded())
+      (edits.repair(before, wanted.repair()), ())
+    }) catch RepairError(problem) {
+      fail Refusal { reason: report.repair_error(problem) }
     }
-  }
-
-  0
+  })
 }
 
 fn strip(file: cli.File) -> u8 {
@@ -270,19 +165,20 @@ fn strip(file: cli.File) -> u8 {
   claim before io.update(path, _, _, _) { path == file.path() }
   claim (result == 0) == (io.update returned _)
 
-  attempt_edit(file.text(), () => {
+  subject = Subject.file(file.text())
+  attempt(subject, () => {
     leftovers = save_edit(path_to_edit(file), before => {
       claim if succeeds {
         result.0 == edits.strip(before) and result.1 == edits.leftovers(before)
       }
 
       (edits.strip(before), edits.leftovers(before))
-    })
+    }) catch NoRecord {
+      fail Refusal { reason: report.no_record() }
+    }
 
-    for found in leftovers { tell(file.text(), report.leftover(found)) }
-  }) catch e {
-    report_file_error(e)
-  }
+    for found in leftovers { tell(subject, report.leftover(found)) }
+  })
 }
 
 fn export_file(file: cli.File) -> u8 {
@@ -292,9 +188,11 @@ fn export_file(file: cli.File) -> u8 {
     path == file.path() and result == if is_bad { 1 } else { 0 }
   }
 
+  subject = Subject.file(file.text())
   name = system.raw_name_bytes(file.text()).into_text()
-    else return complain(exit_file_error, file.text(), report.name_not_utf8())
-  listed = Listing.of(io.read(file.path()) catch e { return report_file_error(e) })
+    else return complain(exit_file_error, subject, report.name_not_utf8())
+
+  listed = Listing.of(io.read(file.path()) catch e { return complain_of_file(subject, e) })
   Console.print(sheet.row(name, listed))
   if listed.status.is_bad { exit_damaged } else { 0 }
 }
@@ -310,22 +208,22 @@ fn export_all(files: [cli.File]) -> u8 {
 // Finds a row's file in the current folder. The path has no links in it, and can't be led out of
 // the folder by one that's made later.
 fn path_of(row: Row) -> Path {
-  if row.name.starts_with("/") or row.name.split('/').has("..") { fail Outside.by_name }
+  if row.name.starts_with("/") or row.name.split('/').has("..") { fail Outside.row_name }
 
   name = system.decode_file_name(row.name)
-  if Route.of(name).has_left { fail Outside.by_link }
+  if Route.of(name).has_left { fail Outside.row_link }
   file_details.resolve_inside(".", name, :follow) catch io.Error { reason: :denied, .. } {
-    fail Outside.by_link
+    fail Outside.row_link
   }
 }
 
-// Runs a row's check or its save, says why if that fails, and returns the exit code.
-fn attempt_row(
-  row: Row,
-  work: fn() fails io.Error | MaybeSaved | UnknownVersion | Padded | Damage | HiddenComments | CommentError | BadCell | RowProblem | Outside,
-) -> u8 {
-  subject = report.row_subject(row)
-  attempt_edit(subject, work) catch e { report_file_error(io.Error { ..e, path: subject }) }
+fn subject_of(row: Row) -> Subject { :row(row.number, row.name) }
+
+// Works out a row's edit, or says why its cells are refused.
+fn revise_row(contents: [u8], row: Row) -> Revision? {
+  revisions.revise(contents, row.cells) catch RevisionError(problem) {
+    fail Refusal { reason: report.revision_error(problem) }
+  }
 }
 
 // This is the same for all of a file's names.
@@ -340,7 +238,7 @@ fn check_row(row: Row, edit row_numbers: Map<FileId, Size>) -> Summary? {
     }
   }
 
-  if row.problem is some(problem) { fail problem }
+  if row.problem is some(problem) { fail Refusal { reason: report.bad_row(problem) } }
 
   path = path_of(row)
   stat = io.stat(path) else fail io.error(path, :missing)
@@ -350,9 +248,9 @@ fn check_row(row: Row, edit row_numbers: Map<FileId, Size>) -> Summary? {
   contents = io.read(path)
 
   id = FileId { device: stat.device, inode: stat.inode }
-  if row_numbers.get(id) is some(earlier) { fail RowProblem.same_file(earlier) }
+  if row_numbers.get(id) is some(earlier) { fail Refusal { reason: report.same_file(earlier) } }
   row_numbers[id] = row.number
-  revisions.revise(contents, row.cells)?.summary
+  revise_row(contents, row)?.summary
 }
 
 // The file may have changed since the check, so this works the row out again.
@@ -364,7 +262,7 @@ fn save_row(row: Row) -> Summary? {
         and if answer is some(saved) { result.0 == saved.contents } else { result.0 == before }
     }
 
-    revision = revisions.revise(before, row.cells) else return (copy before, none)
+    revision = revise_row(before, row) else return (copy before, none)
     (revision.contents, revision.summary)
   })
 }
@@ -409,7 +307,7 @@ fn import_rows(rows: [Row], is_dry_run: Bool) -> u8 {
       }
     }
 
-    code = attempt_row(row, () => previews.push(check_row(row, edit row_numbers)))
+    code = attempt(subject_of(row), () => previews.push(check_row(row, edit row_numbers)))
     exit_code = max(exit_code, code)
   }
 
@@ -421,7 +319,7 @@ fn import_rows(rows: [Row], is_dry_run: Bool) -> u8 {
 
     var summary = previews[index]
     if not is_dry_run {
-      code = attempt_row(row, () => {
+      code = attempt(subject_of(row), () => {
         if summary is none { sync_row(row) } else { summary = save_row(row) }
       })
 
@@ -439,7 +337,7 @@ fn import_rows(rows: [Row], is_dry_run: Bool) -> u8 {
 fn print_summary(row: Row, summary: Summary) {
   name = report.file_name(row.name)
   for difference in summary.differences { Console.print(report.difference(name, difference)) }
-  if summary.damage is some(found) { tell(report.row_subject(row), report.still_damaged(found)) }
+  if summary.damage is some(found) { tell(subject_of(row), report.still_damaged(found)) }
 }
 
 fn import_sheet(file: cli.File, wanted: ImportOptions) -> u8 {
@@ -447,10 +345,11 @@ fn import_sheet(file: cli.File, wanted: ImportOptions) -> u8 {
     is_dry_run == wanted.dry_run and any sheet.read_rows(_) returned all { given == all }
   }
 
+  subject = Subject.file(file.text())
   rows = sheet.read_rows(io.read(file.path())) catch e {
     return match e {
-      io.Error(error) => report_file_error(error)
-      BadSheet(problem) => complain(exit_bad_command, file.text(), report.bad_sheet(problem))
+      io.Error(error) => complain_of_file(subject, error)
+      BadSheet(problem) => complain(exit_bad_command, subject, report.bad_sheet(problem))
     }
   }
 

@@ -1,12 +1,13 @@
 // The wording of all that the commands tell their user, apart from a sheet's rows and the help.
 import printf
 import ./cp437
-import ./edits { CommentError, HiddenComments, Leftover }
+import ./edits { CommentError, HiddenComments, Leftover, RepairError }
 import ./fields { Misfit }
 import ./layout { Damage, Field, Padded, UnknownVersion }
+import ./links { Outside }
 import ./options { BadOption }
-import ./revisions { BadCell, Difference, Place }
-import ./sheet { BadSheet, Outside, Row, RowProblem }
+import ./revisions { Difference, Place, RevisionError }
+import ./sheet { BadRow, BadSheet }
 
 // Lines for standard output.
 
@@ -62,9 +63,15 @@ pub data Message { text: Text, advice: List<Text> = [] }
 
 pub fn Message.new(take text: Text) -> Message { Message { text } }
 
-pub fn row_subject(sheet_row: Row) -> Text {
-  number = "row {sheet_row.number}"
-  if sheet_row.name.is_empty() { number } else { "{number}: {sheet_row.name}" }
+// What a message is about: a file that the command line names, or a sheet's row.
+pub type Subject = file(name: Str) | row(number: Size, name: Str)
+
+pub fn Subject.name(self) -> Text {
+  match self {
+    :file(name) => name
+    :row(number, "") => "row {number}"
+    :row(number, name) => "row {number}: {name}"
+  }
 }
 
 pub fn not_changed(reason: Message) -> Message {
@@ -76,24 +83,20 @@ pub fn maybe_saved() -> Message {
 }
 
 pub fn outside(way: Outside) -> Message {
-  Message(match way {
-    :by_name => "the name is absolute or has \"..\", so it could lead outside the current folder"
+  match way {
+    :row_name =>
+      Message("the name is absolute or has \"..\", so it could lead outside the current folder")
     // The library fails in the same way for such a link and for a folder that can't be entered.
-    :by_link => "a link leads outside the current folder, or access is denied"
-  })
-}
-
-pub fn link_leads_outside() -> Message {
-  Message("a symbolic link leads outside the current folder, so name the link's target")
+    :row_link => Message("a link leads outside the current folder, or access is denied")
+    :typed_link => not_changed(
+      Message("a symbolic link leads outside the current folder, so name the link's target")
+    )
+  }
 }
 
 // Messages about a record.
 
 pub fn no_record() -> Message { Message("there's no SAUCE record") }
-
-pub fn no_record_to_repair() -> Message { Message("there's no SAUCE record to repair") }
-
-pub fn not_padded() -> Message { Message("there's no padded SAUCE record to trim") }
 
 pub fn unknown_version(found: UnknownVersion) -> Message {
   Message("the record has version \"{cp437.decode(found.version)}\", and only 00 is understood")
@@ -114,7 +117,7 @@ table leftover_text(found: Leftover) -> Str {
   :comment_block => "the file ends with COMNT and whole lines, which may be old comments"
 }
 
-// Messages about a comment count.
+// Messages about a comment count or a repair.
 
 // Lists the ways to repair the file, given the counts that would reach a marker.
 pub fn damaged(found: Damage, counts: [u8]) -> Message {
@@ -137,12 +140,13 @@ pub fn still_damaged(found: Damage) -> Message {
   Message { text: "still damaged: {damage(found)}", advice: overruling(found) }
 }
 
-pub fn bad_count(found: Damage) -> Message {
-  Message { text: damage(found), advice: overruling(found) }
-}
-
-pub fn bad_with_own_size(found: Damage) -> Message {
-  Message("even with --fix-size, {damage(found)}")
+pub fn repair_error(problem: RepairError) -> Message {
+  match problem {
+    :no_record => Message("there's no SAUCE record to repair")
+    :not_padded => Message("there's no padded SAUCE record to trim")
+    :bad_count(found) => Message { text: damage(found), advice: overruling(found) }
+    :bad_with_own_size(found) => Message("even with --fix-size, {damage(found)}")
+  }
 }
 
 fn damage(found: Damage) -> Text {
@@ -189,8 +193,11 @@ pub fn nothing_asked() -> Message { Message("no change was asked for") }
 
 pub fn bad_option(option: BadOption) -> Message { Message("{option.name} {misfit(option.misfit)}") }
 
-pub fn bad_cell(cell: BadCell) -> Message {
-  Message("{place_name(cell.place)} {misfit(cell.misfit)}")
+pub fn revision_error(problem: RevisionError) -> Message {
+  Message(match problem {
+    :bad_cell(place, why) => "{place_name(place)} {misfit(why)}"
+    :unseen_comments => "the file has comments that this row's export left out, so export again"
+  })
 }
 
 // Finishes a sentence that starts with an option's or a cell's name.
@@ -232,13 +239,13 @@ pub fn bad_sheet(problem: BadSheet) -> Message {
   })
 }
 
-pub fn row_problem(problem: RowProblem) -> Message {
+pub fn bad_row(problem: BadRow) -> Message {
   Message(match problem {
     :no_name => "the row names no file"
     :cell_count(found, expected) => {
       "the row has {found.with_noun("cell", "cells")}, and the header has {expected}"
     }
-    :same_file(number) => "row {number} is for the same file"
-    :unseen_comments => "the file has comments that this row's export left out, so export again"
   })
 }
+
+pub fn same_file(earlier_row: Size) -> Message { Message("row {earlier_row} is for the same file") }

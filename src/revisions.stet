@@ -5,12 +5,13 @@ import ./layout { Damage, Field }
 import ./listing { Listing }
 import ./options
 import ./rules
-import ./sheet { Cells, RowProblem }
+import ./sheet { Cells }
 
 // Comments are numbered from 1.
 pub type Place = credit(Field) | comment(number: Int)
 
-pub data BadCell { place: Place, misfit: Misfit }
+// Why a row's cells are refused, besides the reasons for which any edit is.
+pub type RevisionError = bad_cell(Place, Misfit) | unseen_comments
 
 // A text is none if there's no such comment.
 pub data Difference { place: Place, before: Text?, after: Text? }
@@ -108,7 +109,7 @@ fn asked_credit(field: Field, shown: Str, cell: Str) -> Credit? {
   if text == trimmed(shown) { return none }
 
   bytes = fields.write_credit(field, text) catch misfit {
-    fail BadCell { place: :credit(field), misfit }
+    fail RevisionError.bad_cell(:credit(field), misfit)
   }
 
   // The same date in its other form asks for nothing.
@@ -144,7 +145,7 @@ fn asked_comments(listed: Listing, cell: Str, were_left_out: Bool) -> CommentCha
   // Whoever filled in such a row never saw the comments that a repair has since recovered.
   if were_left_out {
     if texts.is_empty() { return CommentChanges {} }
-    if not listed.lines.is_empty() { fail RowProblem.unseen_comments }
+    if not listed.lines.is_empty() { fail RevisionError.unseen_comments }
   }
 
   old_texts = listed.comments()
@@ -159,7 +160,7 @@ fn asked_comments(listed: Listing, cell: Str, were_left_out: Bool) -> CommentCha
 
 fn new_line(number: Int, text: Str) -> Line {
   fields.write_text(text, layout.line_size) catch misfit {
-    fail BadCell { place: :comment(number), misfit }
+    fail RevisionError.bad_cell(:comment(number), misfit)
   }
 }
 

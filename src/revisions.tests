@@ -61,25 +61,25 @@ test "each comment number that reads differently is listed" {
 
 test "a text that differs has to follow set's rules" {
   file = Sample { title: "I \u{3}", count: 1 }.file(["\u{3}"])
-  expect revise(file, Cells { title: "We ␃" }) fails BadCell {
-    place: :credit(:title),
-    misfit: :no_such_character('␃'),
-  }
+  expect revise(file, Cells { title: "We ␃" }) fails RevisionError.bad_cell(
+    :credit(:title),
+    :no_such_character('␃'),
+  )
 
-  expect revise(file, Cells { date: "1997-02-29" }) fails BadCell {
-    place: :credit(:date),
-    misfit: :not_a_date,
-  }
+  expect revise(file, Cells { date: "1997-02-29" }) fails RevisionError.bad_cell(
+    :credit(:date),
+    :not_a_date,
+  )
 
-  expect revise(file, Cells { comments: "␃\n{"x".repeat(65)}" }) fails BadCell {
-    place: :comment(2),
-    misfit: :too_long(65, 64),
-  }
+  expect revise(file, Cells { comments: "␃\n{"x".repeat(65)}" }) fails RevisionError.bad_cell(
+    :comment(2),
+    :too_long(65, 64),
+  )
 
-  expect revise(file, Cells { comments: "a\rb" }) fails BadCell {
-    place: :comment(1),
-    misfit: :no_such_character('\r'),
-  }
+  expect revise(file, Cells { comments: "a\rb" }) fails RevisionError.bad_cell(
+    :comment(1),
+    :no_such_character('\r'),
+  )
 
   expect revise(file, Cells { comments: "\n".repeat(254) }) succeeds
   expect revise(file, Cells { comments: "\n".repeat(255) }) fails CommentError.too_many(256)
@@ -100,7 +100,7 @@ test "a row that left out the comments may only leave or repeat them" {
   expect revise(file, Cells { status, comments: each("", "  ", "One \r\nTwo") }) is none
 
   comments = each("One", "One\nTwo\nThree", "\n", "€")
-  expect revise(file, Cells { status, title: "Wyrm", comments }) fails RowProblem.unseen_comments
+  expect revise(file, Cells { status, title: "Wyrm", comments }) fails RevisionError.unseen_comments
 }
 
 test "any other status is ignored" {

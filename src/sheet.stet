@@ -71,17 +71,11 @@ pub fn Cells.left_out_comments(self) -> Bool {
   @status is some(:damaged | :hidden_comments | :padded)
 }
 
-pub type RowProblem =
-  | no_name
-  | cell_count(found: Size, expected: Size)
-  | same_file(row: Size)
-  | unseen_comments
-
-// How a row could lead out of the current folder.
-pub type Outside = by_name | by_link
+// Why a row's cells can't be matched to a file and the columns.
+pub type BadRow = no_name | cell_count(found: Size, expected: Size)
 
 // The number is the one that a spreadsheet shows beside the row.
-pub data Row { number: Size, name: Text, cells: Cells, problem: RowProblem? }
+pub data Row { number: Size, name: Text, cells: Cells, problem: BadRow? }
 
 // Why none of a sheet's rows can be trusted.
 pub type BadSheet =
@@ -134,7 +128,7 @@ fn read_row(number: Size, columns: [Column], texts: [Text]) -> Row {
     comments: text_in(:comments, columns, texts),
   }
 
-  problem: RowProblem? = if texts.size != columns.size {
+  problem: BadRow? = if texts.size != columns.size {
     :cell_count(texts.size, columns.size)
   } else if name.is_empty() {
     :no_name
