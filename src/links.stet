@@ -1,6 +1,7 @@
-// Finds out where a name's symbolic links lead. It's the limits and the library that keep a save
-// from following one out of the current folder, but they print advice for programmers as they
-// refuse. So the commands ask here first, and refuse in their own words.
+// Which symbolic links a save may follow. It's the limits and the library that keep a save from
+// following one out of the current folder, but they print advice for programmers as they refuse. So
+// this follows a name first, and fails in a way that the commands can put in their own words.
+import cli
 import file_details
 import io
 import system
@@ -14,15 +15,38 @@ pub type Outside =
   | row_link    // A row's name goes through a link that leaves, even if it comes back.
   | typed_link  // A name on the command line goes through a link inside, and ends up outside.
 
+// Returns the path to save for a name on the command line. That may be anywhere, but the limits
+// don't let a save follow a link in the current folder to a file outside it.
+pub fn path_to_edit(file: cli.File) -> Path {
+  route = Route.of(file.text())
+  if route.has_inner_link and route.ends_outside { fail Outside.typed_link }
+
+  // This fails quietly for a link that leads nowhere, where a save would print advice too.
+  if route.link_count > 0 { _ = io.real_path(file.path()) }
+  file.path()
+}
+
+// Finds a row's file in the current folder. The path has no links in it, and can't be led out of
+// the folder by one that's made later.
+pub fn path_for_row(row_name: Str) -> Path {
+  if row_name.starts_with("/") or row_name.split('/').has("..") { fail Outside.row_name }
+
+  name = system.decode_file_name(row_name)
+  if Route.of(name).has_left { fail Outside.row_link }
+  file_details.resolve_inside(".", name, :follow) catch io.Error { reason: :denied, .. } {
+    fail Outside.row_link
+  }
+}
+
 // What was found by following a name from the current folder, as far as it could be followed.
-pub data Route {
+data Route {
   has_left: Bool = false,  // Some step was outside, even if a later one came back.
   ends_outside: Bool = false,
   has_inner_link: Bool = false,  // One of its links is itself inside.
   link_count: Int = 0,
 }
 
-pub fn Route.of(name: Str) -> Route {
+fn Route.of(name: Str) -> Route {
   var route = Route {}
 
   // If that fails, so may the read or the save that comes next, and it's for that to say why.

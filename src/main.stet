@@ -5,7 +5,7 @@ import io
 import system
 import ./edits { Changes, NoRecord, RepairError }
 import ./layout { Damage, Padded, UnknownVersion }
-import ./links { Outside, Route }
+import ./links
 import ./listing { Listing }
 import ./options { ImportOptions, RepairOptions, SetOptions }
 import ./outcomes {
@@ -110,16 +110,6 @@ fn show_all(files: [cli.File]) -> u8 {
   exit_code
 }
 
-// The limits don't let a save follow a link in the current folder to a file outside it.
-fn path_to_edit(file: cli.File) -> Path {
-  route = Route.of(file.text())
-  if route.has_inner_link and route.ends_outside { fail Outside.typed_link }
-
-  // This fails quietly for a link that leads nowhere, where a save would print advice too.
-  if route.link_count > 0 { _ = io.real_path(file.path()) }
-  file.path()
-}
-
 fn set(file: cli.File, wanted: SetOptions) -> u8 {
   claim io.update.calls.size <= 1
   claim before io.update(path, _, _, _) { path == file.path() }
@@ -131,7 +121,7 @@ fn set(file: cli.File, wanted: SetOptions) -> u8 {
     changes = wanted.changes() catch option { fail Refusal { reason: report.bad_option(option) } }
     if changes == Changes {} { fail Refusal { reason: report.nothing_asked() } }
 
-    damage = save_edit(path_to_edit(file), before => {
+    damage = save_edit(links.path_to_edit(file), before => {
       claim if succeeds { result.0 == edits.apply(before, changes) }
       claim if succeeds { (result.1 is not none) == rules.is_damaged(before) }
 
@@ -150,7 +140,7 @@ fn repair(file: cli.File, wanted: RepairOptions) -> u8 {
   claim (result == 0) == (io.update returned _)
 
   attempt(:file(file.text()), () => {
-    save_edit(path_to_edit(file), before => {
+    save_edit(links.path_to_edit(file), before => {
       claim if succeeds { result.0 == edits.repair(before, wanted.repair()) }
 
       (edits.repair(before, wanted.repair()), ())
@@ -167,7 +157,7 @@ fn strip(file: cli.File) -> u8 {
 
   subject = Subject.file(file.text())
   attempt(subject, () => {
-    leftovers = save_edit(path_to_edit(file), before => {
+    leftovers = save_edit(links.path_to_edit(file), before => {
       claim if succeeds {
         result.0 == edits.strip(before) and result.1 == edits.leftovers(before)
       }
@@ -205,18 +195,6 @@ fn export_all(files: [cli.File]) -> u8 {
   exit_code
 }
 
-// Finds a row's file in the current folder. The path has no links in it, and can't be led out of
-// the folder by one that's made later.
-fn path_of(row: Row) -> Path {
-  if row.name.starts_with("/") or row.name.split('/').has("..") { fail Outside.row_name }
-
-  name = system.decode_file_name(row.name)
-  if Route.of(name).has_left { fail Outside.row_link }
-  file_details.resolve_inside(".", name, :follow) catch io.Error { reason: :denied, .. } {
-    fail Outside.row_link
-  }
-}
-
 fn subject_of(row: Row) -> Subject { :row(row.number, row.name) }
 
 // Works out a row's edit, or says why its cells are refused.
@@ -240,7 +218,7 @@ fn check_row(row: Row, edit row_numbers: Map<FileId, Size>) -> Summary? {
 
   if row.problem is some(problem) { fail Refusal { reason: report.bad_row(problem) } }
 
-  path = path_of(row)
+  path = links.path_for_row(row.name)
   stat = io.stat(path) else fail io.error(path, :missing)
 
   // Reading a pipe or a device might never end.
@@ -255,7 +233,7 @@ fn check_row(row: Row, edit row_numbers: Map<FileId, Size>) -> Summary? {
 
 // The file may have changed since the check, so this works the row out again.
 fn save_row(row: Row) -> Summary? {
-  save_edit(path_of(row), before => {
+  save_edit(links.path_for_row(row.name), before => {
     claim if succeeds {
       revisions.revise(before, row.cells) returns answer
         and result.1 == answer?.summary
@@ -268,7 +246,7 @@ fn save_row(row: Row) -> Summary? {
 }
 
 // An earlier import may have stopped after it replaced this file and before that reached the disk.
-fn sync_row(row: Row) { io.sync_parent(path_of(row)) }
+fn sync_row(row: Row) { io.sync_parent(links.path_for_row(row.name)) }
 
 fn import_rows(rows: [Row], is_dry_run: Bool) -> u8 {
   claim if is_dry_run { io.update never called }
