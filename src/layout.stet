@@ -140,6 +140,13 @@ pub fn check_count(file: [u8], count: u8) -> Damage? {
   none
 }
 
+// Says what's wrong with the file's own comment count, or returns none if it fits.
+pub fn find_damage(file: [u8]) -> Damage? {
+  require file.size >= record_size
+
+  check_count(file, comment_count(file))
+}
+
 // The counts above 0 that would fit the file. These are suggestions for a person, and no edit picks
 // one.
 pub fn counts_with_marker(file: [u8]) -> List<u8> {
@@ -213,9 +220,9 @@ pub data Parts { body: [u8], comment_lines: [u8] }
 pub fn split(file: [u8]) -> Parts {
   require file.size >= record_size
 
-  count = comment_count(file)
-  if check_count(file, count) is some(damage) { fail damage }
+  if find_damage(file) is some(damage) { fail damage }
 
+  count = comment_count(file)
   record_start = file.size - record_size
   Parts {
     body: file[..metadata_start(file, count)],

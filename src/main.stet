@@ -9,7 +9,7 @@ import ./links
 import ./listing { Listing }
 import ./options { ImportOptions, RepairOptions, SetOptions }
 import ./outcomes {
-  Refusal, attempt, complain, complain_of_file, exit_bad_command, exit_damaged, exit_file_error,
+  Refusal, attempt, complain, complain_of_file, exit_bad_command, exit_code_of, exit_file_error,
   tell,
 }
 import ./report { Subject }
@@ -58,8 +58,7 @@ claim before import_sheet(file, wanted) {
 fn show(file: cli.File) -> u8 {
   claim never uses files except [files.read]
   claim every io.read(path, _) returned bytes {
-    is_bad = rules.is_damaged(bytes) or rules.has_other_version(bytes) or rules.is_padded(bytes)
-    path == file.path() and result == if is_bad { 1 } else { 0 }
+    path == file.path() and result == if rules.is_bad_file(bytes) { 1 } else { 0 }
   }
 
   claim every io.read(_, _) returned bytes {
@@ -68,39 +67,22 @@ fn show(file: cli.File) -> u8 {
 
   subject = Subject.file(file.text())
   contents = io.read(file.path()) catch e { return complain_of_file(subject, e) }
-  found = layout.find_record(contents) catch e {
-    return match e {
-      UnknownVersion(problem) => complain(exit_damaged, subject, report.unknown_version(problem))
-      Padded(padded) => {
-        print_name(file)
-        print_rows(report.credits(padded.record))
-        complain(exit_damaged, subject, report.padded(padded))
-      }
+  listed = Listing.of(contents)
+  if listed.condition is not :unknown_version(_) {
+    for line in report.listing(file.text(), listed) { Console.print(line) }
+  }
+
+  match listed.condition {
+    :ok | :no_record => {}
+    :damaged(found) => tell(subject, report.damaged(found, layout.counts_with_marker(contents)))
+    :hidden_comments(counts) => for count in counts {
+      tell(subject, report.uncounted_comments(count))
     }
+    :padded(padding_size) => tell(subject, report.padded(padding_size))
+    :unknown_version(found) => tell(subject, report.unknown_version(found))
   }
 
-  print_name(file)
-  record = found else {
-    Console.print(report.no_record_row)
-    return 0
-  }
-
-  print_rows(report.credits(record))
-  parts = layout.split(contents) catch Damage(damage) {
-    counts = layout.counts_with_marker(contents)
-    return complain(exit_damaged, subject, report.damaged(damage, counts))
-  }
-
-  print_rows(report.comments(parts.comment_lines))
-  for count in layout.hidden_counts(contents) { tell(subject, report.uncounted_comments(count)) }
-
-  0
-}
-
-fn print_name(file: cli.File) { Console.print(report.file_name(file.text())) }
-
-fn print_rows(rows: [Text]) {
-  for row in rows { Console.print(row) }
+  exit_code_of(listed.status())
 }
 
 // Carries on past a bad file, and returns the highest exit code.
@@ -126,7 +108,7 @@ fn set(file: cli.File, wanted: SetOptions) -> u8 {
       claim if succeeds { (result.1 is not none) == rules.is_damaged(before) }
 
       edited = edits.apply(before, changes)
-      found = layout.check_count(edited, layout.comment_count(edited))
+      found = layout.find_damage(edited)
       (edited, found)
     })
 
@@ -174,8 +156,7 @@ fn strip(file: cli.File) -> u8 {
 fn export_file(file: cli.File) -> u8 {
   claim never uses files except [files.read]
   claim every io.read(path, _) returned bytes {
-    is_bad = rules.is_damaged(bytes) or rules.has_other_version(bytes) or rules.is_padded(bytes)
-    path == file.path() and result == if is_bad { 1 } else { 0 }
+    path == file.path() and result == if rules.is_bad_file(bytes) { 1 } else { 0 }
   }
 
   subject = Subject.file(file.text())
@@ -184,7 +165,7 @@ fn export_file(file: cli.File) -> u8 {
 
   listed = Listing.of(io.read(file.path()) catch e { return complain_of_file(subject, e) })
   Console.print(sheet.row(name, listed))
-  if listed.status.is_bad { exit_damaged } else { 0 }
+  exit_code_of(listed.status())
 }
 
 // Carries on past a bad file, and returns the highest exit code.

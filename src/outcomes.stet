@@ -4,12 +4,18 @@ import system
 import ./edits { CommentError, HiddenComments }
 import ./layout { Damage, Padded, UnknownVersion }
 import ./links { Outside }
+import ./listing { Status }
 import ./report { Message, Subject }
 import ./saving { MaybeSaved }
 
-pub const exit_damaged: u8 = 1
+const exit_damaged: u8 = 1
 pub const exit_bad_command: u8 = 2  // cli.report returns this too.
 pub const exit_file_error: u8 = 3
+
+// The exit code for a file that was only read.
+pub fn exit_code_of(status: Status) -> u8 {
+  if status.is_bad { exit_damaged } else { 0 }
+}
 
 // A command refuses what it was asked for, for a reason that the other commands don't have.
 pub data Refusal { reason: Message }
@@ -29,7 +35,7 @@ pub fn attempt(
       }
       Outside(way) => complain(exit_file_error, subject, report.outside(way))
       UnknownVersion(found) => refuse(exit_damaged, subject, report.unknown_version(found))
-      Padded(found) => refuse(exit_damaged, subject, report.padded(found))
+      Padded(found) => refuse(exit_damaged, subject, report.padded(found.padding_size))
       Damage(found) => refuse(exit_damaged, subject, report.unknown_end(found))
       HiddenComments(found) => refuse(exit_damaged, subject, report.hidden_comments(found))
       CommentError(problem) => refuse(exit_bad_command, subject, report.comment_error(problem))

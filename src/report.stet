@@ -3,8 +3,9 @@ import printf
 import ./cp437
 import ./edits { CommentError, HiddenComments, Leftover, RepairError }
 import ./fields { Misfit }
-import ./layout { Damage, Field, Padded, UnknownVersion }
+import ./layout { Damage, Field, UnknownVersion }
 import ./links { Outside }
+import ./listing { Listing }
 import ./options { BadOption }
 import ./revisions { Difference, Place, RevisionError }
 import ./sheet { BadRow, BadSheet }
@@ -13,20 +14,14 @@ import ./sheet { BadRow, BadSheet }
 
 pub fn file_name(name: Str) -> Text { printf.replace_control_chars(name) }
 
-pub const no_record_row = "  no SAUCE record"
+// Gives a file's name, and then a line for each credit and comment.
+pub fn listing(name: Str, listed: Listing) -> List<Text> {
+  var lines: List<Text> = [file_name(name)]
+  record = listed.record else return lines + ["  no SAUCE record"]
 
-// Lists a record's credits, with a line for each.
-pub fn credits(record: [u8]) -> List<Text> {
-  Field.all.map(field => row(field.name, field_text(field, record)))
-}
-
-pub fn comments(lines: [u8]) -> List<Text> {
-  var rows = List<Text>()
-  for index, line in lines.chunks(layout.line_size).list() {
-    rows.push(row("comment {index + 1}", fields.read_text(line)))
-  }
-
-  rows
+  for field in Field.all { lines.push(row(field.name, field_text(field, record))) }
+  for index, text in listed.comments() { lines.push(row("comment {index + 1}", text)) }
+  lines
 }
 
 fn row(label: Str, text: Str) -> Text { "  {label.pad_end(13)}{text}".trim_end() }
@@ -102,8 +97,8 @@ pub fn unknown_version(found: UnknownVersion) -> Message {
   Message("the record has version \"{cp437.decode(found.version)}\", and only 00 is understood")
 }
 
-pub fn padded(found: Padded) -> Message {
-  amount = if found.padding_size == 1 { "1 byte" } else { "{found.padding_size} bytes" }
+pub fn padded(padding_size: Size) -> Message {
+  amount = if padding_size == 1 { "1 byte" } else { "{padding_size} bytes" }
   Message(
     "the record is followed by {amount} of padding, which `sauce repair FILE --trim-padding` removes"
   )

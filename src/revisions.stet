@@ -48,7 +48,7 @@ pub fn revise(file: [u8], cells: Cells) -> Revision? {
   contents = edits.apply(file, changes)
   summary = Summary {
     differences: differences(listed, Listing.of(contents)),
-    damage: layout.check_count(contents, layout.comment_count(contents)),
+    damage: layout.find_damage(contents),
   }
 
   Revision { contents, summary }

@@ -123,6 +123,11 @@ pub spec fn is_bad_with_own_size(file: [u8], lines: Int) -> Bool {
 
 pub spec fn is_damaged(file: [u8]) -> Bool { is_bad_count(file, count(file)) }
 
+// Showing or exporting such a file gives exit code 1.
+pub spec fn is_bad_file(file: [u8]) -> Bool {
+  is_damaged(file) or has_other_version(file) or is_padded(file)
+}
+
 pub spec fn fits_some_count(file: [u8]) -> Bool {
   any lines in 1..=255 { not is_bad_count(file, lines) }
 }

@@ -24,7 +24,7 @@ pub fn row(name: Str, listed: Listing) -> Text {
 fn cell(column: Column, name: Str, listed: Listing) -> Text {
   match column {
     :file => name
-    :status => listed.status.label
+    :status => listed.status().label
     :title => listed.credit(:title)
     :author => listed.credit(:author)
     :group => listed.credit(:group)
