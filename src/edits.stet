@@ -193,13 +193,12 @@ pub fn leftovers(file: [u8]) -> List<Leftover> {
 
   artwork = layout.artwork(file)
 
-  // It may be padded or unknown.
-  has_record = (layout.find_record(artwork) is not none) catch _ { true }
-  is_whole_body = artwork.size == layout.split(file).body.size
+  // find_record fails for a record that's padded or of an unknown version, and those count too.
+  has_older_record = (layout.find_record(artwork) is not none) catch _ { true }
 
   var found = List<Leftover>()
-  if has_record { found.push(:older_record) }
-  if is_whole_body and artwork.last() == layout.end_of_file_mark { found.push(:counted_mark) }
+  if has_older_record { found.push(:older_record) }
+  if layout.size_counts_mark(file) { found.push(:counted_mark) }
   if layout.ends_with_comment_block(artwork) { found.push(:comment_block) }
   found
 }

@@ -23,8 +23,9 @@ spec fn wraps(file: [u8], artwork: [u8]) -> Bool {
     and size == artwork.size
 }
 
-// Each of these three ends where the last two start, so they cover any run of edits and repairs.
-// They leave out a repair of the size, which is the user's word on where the artwork ends.
+// A first edit makes a file that wraps its artwork, and a later edit or repair keeps it so. The
+// next three proofs therefore cover any run of edits and repairs. They leave out a repair of the
+// size, which is the user's word on where the artwork ends.
 
 pub proof fn first_edit_wraps_artwork(artwork: [u8], changes: Changes) {
   require artwork.size <= 0xffff_ffff

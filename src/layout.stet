@@ -149,7 +149,7 @@ pub fn find_damage(file: [u8]) -> Damage? {
 
 // The counts above 0 that would fit the file. These are suggestions for a person, and no edit picks
 // one.
-pub fn counts_with_marker(file: [u8]) -> List<u8> {
+pub fn fitting_counts(file: [u8]) -> List<u8> {
   require file.size >= record_size
   claim result.is_empty() == not rules.fits_some_count(file)
 
@@ -165,10 +165,11 @@ pub fn counts_with_marker(file: [u8]) -> List<u8> {
 pub fn hidden_counts(file: [u8]) -> List<u8> {
   require file.size >= record_size
 
-  if comment_count(file) == 0 { counts_with_marker(file) } else { [] }
+  if comment_count(file) == 0 { fitting_counts(file) } else { [] }
 }
 
-// The file size to store if this count is the true one.
+// The file size to store if this count is the true one. Unlike split, it takes the caller's word on
+// where the artwork ends.
 pub fn size_for_count(file: [u8], count: u8) -> u32 {
   require file.size >= record_size
 
@@ -216,7 +217,7 @@ fn size_confirms(file: [u8], start: Size) -> Bool {
 // What comes before the record. `body` is the artwork and its end-of-file mark, if it has one.
 pub data Parts { body: [u8], comment_lines: [u8] }
 
-// This is the only way to learn where the artwork ends. It fails with Damage and never guesses.
+// Finds where the artwork ends by the file's own count. It fails with Damage and never guesses.
 pub fn split(file: [u8]) -> Parts {
   require file.size >= record_size
 
@@ -238,4 +239,12 @@ pub fn artwork(file: [u8]) -> [u8] {
   body = split(file).body
   has_mark = body.last() == end_of_file_mark and stated_size(file) != body.size
   if has_mark { body[..body.size - 1] } else { body }
+}
+
+// The last byte before the metadata is 0x1A, and the record's file size counts it as artwork.
+pub fn size_counts_mark(file: [u8]) -> Bool {
+  require file.size >= record_size
+
+  body = split(file).body
+  body.last() == end_of_file_mark and stated_size(file) == body.size
 }

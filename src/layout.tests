@@ -41,7 +41,7 @@ test "and if the real comments come straight after the artwork" {
   record = Sample { count: 2, file_size: u32(drawing.size) }.record()
   file = concat([drawing, comment_block(["First"]), record])
   expect split(file) fails Damage { count: 2, problem: :inside_artwork }
-  expect counts_with_marker(file) == [1]
+  expect fitting_counts(file) == [1]
 }
 
 test "a count that steps over the artwork's end-of-file mark is damage, whatever the size" {
@@ -49,7 +49,7 @@ test "a count that steps over the artwork's end-of-file mark is damage, whatever
   record = Sample { count: 2, file_size: u32(each(0, 13, 30, 5000)) }.record()
   file = concat([drawing, comment_block(["First"]), record])
   expect split(file) fails Damage { count: 2, problem: :before_mark }
-  expect counts_with_marker(file) == [1]
+  expect fitting_counts(file) == [1]
 }
 
 test "a right size lets comments hold what looks like the artwork's end" {
@@ -79,12 +79,12 @@ test "a wrong file size alone isn't damage, unless it makes artwork of all the c
 expect blank_record(0xffff_ffff).le32(90) == 0xffff_ffff
 expect blank_record(0x1_0000_0001).le32(90) == 0
 
-test "every count that reaches a marker is suggested" {
+test "every count that fits is suggested" {
   file = Sample { count: 9 }.file(["First", "COMNT".pad_start(64), "Third"])
-  expect counts_with_marker(file) == [1, 3]
+  expect fitting_counts(file) == [1, 3]
 }
 
-expect counts_with_marker(Sample {}.file([""; 255])) == [255]
+expect fitting_counts(Sample {}.file([""; 255])) == [255]
 
 test "padding is 1 to 1,024 bytes, and the record's own zeros aren't part of it" {
   original = each(Sample {}.record(), Sample { count: 1 }.file(["First"]))

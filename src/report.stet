@@ -114,7 +114,7 @@ table leftover_text(found: Leftover) -> Str {
 
 // Messages about a comment count or a repair.
 
-// Lists the ways to repair the file, given the counts that would reach a marker.
+// Lists the ways to repair the file, given the counts that would fit it.
 pub fn damaged(found: Damage, counts: [u8]) -> Message {
   var advice = overruling(found) + counts.map(count_repair)
   advice.push(
@@ -165,7 +165,7 @@ fn overruling(found: Damage) -> List<Text> {
   }
 }
 
-pub fn uncounted_comments(count: u8) -> Message {
+pub fn hidden_comments_note(count: u8) -> Message {
   Message("note: the comment count is 0, but a count of {count} would reach a COMNT marker")
 }
 

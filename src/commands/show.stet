@@ -21,7 +21,7 @@ fn show_file(file: cli.File) -> u8 {
   }
 
   claim every io.read(_, _) returned bytes {
-    (report.uncounted_comments called) == rules.hides_comments(bytes)
+    (report.hidden_comments_note called) == rules.hides_comments(bytes)
   }
 
   subject = Subject.file(file.text())
@@ -33,9 +33,9 @@ fn show_file(file: cli.File) -> u8 {
 
   match listed.condition {
     :ok | :no_record => {}
-    :damaged(found) => tell(subject, report.damaged(found, layout.counts_with_marker(contents)))
+    :damaged(found) => tell(subject, report.damaged(found, layout.fitting_counts(contents)))
     :hidden_comments(counts) => for count in counts {
-      tell(subject, report.uncounted_comments(count))
+      tell(subject, report.hidden_comments_note(count))
     }
     :padded(padding_size) => tell(subject, report.padded(padding_size))
     :unknown_version(found) => tell(subject, report.unknown_version(found))
