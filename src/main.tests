@@ -867,23 +867,16 @@ test "show copes with any damaged byte" (position: u16, byte: u8) with scenarios
   })
 }
 
-const hello = "\u{1b}[0mhello\r\n"
-
-fn tagged_hello(mark: Str, comments: [Str]) -> List<u8> {
-  record = lair(file_size: 11, count: u8(comments.size))
-  concat([hello, mark, comment_block(comments), record.last_items(128)])
-}
-
 test "strip takes the SAUCE off a file, once" with scenarios {
   description = "ACiD pack 02/96\r\n"
-  with_file(tagged_hello("\u{1a}", ["-= greets =-", "For The Lair"]), () => {
-    write_file("bare.ans", tagged_hello("", []))
+  with_file(Sample { count: 2 }.file(["-= greets =-", "For The Lair"]), () => {
+    write_file("bare.ans", concat([art, Sample {}.record()]))
     write_file("FILE_ID.DIZ", description)
     expect run_command("set FILE_ID.DIZ --title Oops --add-comment 'Wrong file'")
       == CommandResult {}
 
     var stdout: Text = sheet_header
-    for (name, original) in [("FILE_ID.DIZ", description), ("a.ans", hello), ("bare.ans", hello)] {
+    for (name, original) in [("FILE_ID.DIZ", description), ("a.ans", art), ("bare.ans", art)] {
       expect run_command("strip {name}") == CommandResult {}
       expect read_file_bytes(name) == original.bytes
       stdout += "{name},no record,,,,,\n"
@@ -932,6 +925,21 @@ test "strip keeps a 0x1A that the size counts as artwork, unless that's repaired
 const record_warning = "sauce: a.ans: stripped, but the file still has an older record\n"
 const mark_warning = "sauce: a.ans: stripped, but a last 0x1A stayed, since the record's file size counted it as artwork\n"
 const comments_warning = "sauce: a.ans: stripped, but the file ends with COMNT and whole lines, which may be old comments\n"
+
+test "what strip leaves is read afresh, so an older record becomes the file's" with scenarios {
+  older = Sample { title: "Old", count: 9 }.file()
+  with_file(concat([older, "\u{1a}", Sample { file_size: 0 }.record()]), () => {
+    write_file("mark.ans", Sample { file_size: 15 }.file())
+    expect run_command("strip a.ans") == CommandResult { stderr: record_warning }
+    expect run_command("strip mark.ans")
+      == CommandResult { stderr: mark_warning.replace("a.ans", "mark.ans") }
+
+    expect run_command("export a.ans mark.ans") == CommandResult {
+      exit_code: 1,
+      stdout: "{sheet_header}a.ans,damaged,Old,Ann,ACiD,'1996-02-29,\nmark.ans,no record,,,,,\n",
+    }
+  })
+}
 
 test "strip warns of what it leaves behind" with scenarios {
   commented = "{art}\u{1a}{comment_block(["hi"])}"
@@ -1338,7 +1346,7 @@ test "a name that's absolute or has .. is refused, even if it asks for nothing" 
 }
 
 test "a sheet reaches into a subfolder, wherever the sheet itself is" with scenarios {
-  contents = tagged_hello("\u{1a}", ["-= greets =-", "For The Lair"])
+  contents = Sample { count: 2 }.file(["-= greets =-", "For The Lair"])
   sheet_name = each("in.csv", "../in.csv", "/tmp/in.csv")
   with_file(art, () => {
     write_file("pack/a.ans", contents)
@@ -1740,81 +1748,5 @@ test "an import and its preview match a simple model" (
     expect run_import(text, "--dry-run") == CommandResult { stdout } and saved() == before
     expect run_import(text) == CommandResult { stdout }
     expect saved() == Sample { title: title.text, count: u8(lines.size) }.file(lines)
-  })
-}
-
-// The artwork `hello` and a mark, these comments and a record.
-fn credited_hello(title: Str, comments: [Str] = [], file_size: u32 = 11) -> List<u8> {
-  record = Sample { title, file_size, count: u8(comments.size) }.record()
-  concat([hello, "\u{1a}", comment_block(comments), record])
-}
-
-test "a repaired pack is corrected, stripped, trimmed and exported again" with scenarios {
-  scenarios.run(main, autostart: false, () => {
-    for name in ["bad.ans", "zero.ans", "pad.ans"] {
-      write_file(name, credited_hello("Dragon", ["hi"]))
-    }
-
-    write_file("none.ans", credited_hello("Dragon"))
-    older = concat([hello, "\u{1a}", Sample { title: "Old", file_size: 11, count: 9 }.record()])
-    write_file("two.ans", concat([older, "\u{1a}", Sample { file_size: 0 }.record()]))
-    write_file("mark.ans", credited_hello("Dragon", file_size: 12))
-    write_file("left.ans", concat([
-      hello,
-      "\u{1a}",
-      comment_block(["hi"]),
-      Sample { file_size: 81 }.record(),
-    ]))
-    write_file("hot.ans", concat([credited_hello("HOT SAUCE"), [0x1a; 11]]))
-
-    expect run_import(
-      sheet_header + """
-        bad.ans,damaged,Wyrm,Ann,ACiD,'1996-02-29,
-        zero.ans,hidden comments,Dragon,Ann,ACiD,'1996-02-29,
-        pad.ans,padded,Dragon,Ann,ACiD,'1996-02-29,
-
-        """
-    )
-      == CommandResult {
-        stdout: "bad.ans: title: \"Dragon\" -> \"Wyrm\"\n1 changed, 2 unchanged\n",
-      }
-
-    refusal = run_import("file,status,comments\nnone.ans,damaged,Found\nbad.ans,damaged,Found\n")
-    expect refusal.exit_code == 2
-      and refusal.stdout == ""
-      and refusal.stderr.contains("export again")
-
-    expect run_import(
-      "file,status,comments\nnone.ans,damaged,Found\nzero.ans,ok,\npad.ans,padded,hi\n"
-    )
-      == CommandResult {
-        stdout: """
-          none.ans: comment 1: none -> "Found"
-          zero.ans: comment 1: "hi" -> none
-          2 changed, 1 unchanged
-
-          """,
-      }
-
-    for (name, warning) in [
-      ("two.ans", record_warning),
-      ("mark.ans", mark_warning),
-      ("left.ans", comments_warning),
-    ] {
-      expect run_command("strip {name}") == CommandResult { stderr: warning.replace("a.ans", name) }
-    }
-
-    expect run_command("repair hot.ans --trim-padding") == CommandResult {}
-    expect run_command("export bad.ans pad.ans hot.ans two.ans mark.ans") == CommandResult {
-      exit_code: 1,
-      stdout: sheet_header + """
-        bad.ans,ok,Wyrm,Ann,ACiD,'1996-02-29,hi
-        pad.ans,ok,Dragon,Ann,ACiD,'1996-02-29,hi
-        hot.ans,ok,HOT SAUCE,Ann,ACiD,'1996-02-29,
-        two.ans,damaged,Old,Ann,ACiD,'1996-02-29,
-        mark.ans,no record,,,,,
-
-        """,
-    }
   })
 }
