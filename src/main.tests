@@ -1,29 +1,42 @@
 // These tests run the real main on a simulated machine.
 import file_details
 import io
+import sim
+import system
 import server/scenarios {
   CommandResult, check_all_or_nothing, check_concurrent, read_file_bytes, run_command, write_file,
 }
-import sim
-import system
-import ./samples { Sample, art, comment_block, lair, pack }
+import ./samples { Piece, Sample, Word, Words, art, comment_block, lair, pack }
+
+// Runs a test's commands on a machine that has no files.
+pub fn with_no_files(scene: fn()) { scenarios.run(main, autostart: false, scene) }
 
 // Runs a test's commands on a machine that has one file, a.ans.
-fn with_file(contents: [u8], scene: fn()) {
+pub fn with_file(contents: [u8], scene: fn()) {
   scenarios.run(main, autostart: false, files: [("a.ans", contents)], scene)
 }
 
-fn saved() -> List<u8> { read_file_bytes("a.ans") else panic("a.ans is gone") }
+// Runs a test's commands on a machine that has the sample pack.
+pub fn with_pack(scene: fn()) {
+  with_no_files(() => {
+    for (name, contents) in pack() { write_file(name, contents) }
+    scene()
+  })
+}
+
+// What a.ans holds now.
+pub fn saved() -> List<u8> { read_file_bytes("a.ans") else panic("a.ans is gone") }
 
 // The command has to fail in just this way, and leave a.ans as it was.
-fn expect_refused(command: Str, exit_code: Int, reason: Str) {
+pub fn expect_refused(command: Str, exit_code: Int, reason: Str) {
   before = saved()
   expect run_command(command)
     == CommandResult { exit_code, stderr: "sauce: a.ans: not changed: {reason}\n" }
   expect saved() == before
 }
 
-const shown_credits = """
+// What show prints for a.ans if it has the default Sample's credits.
+pub const shown_credits = """
   a.ans
     title        Dragon
     author       Ann
@@ -31,6 +44,10 @@ const shown_credits = """
     date         1996-02-29
 
   """
+
+pub const padding_advice = "of padding, which `sauce repair FILE --trim-padding` removes"
+
+pub const sheet_header = "\u{feff}file,status,title,author,group,date,comments\n"
 
 test "show prints the credits" with scenarios {
   with_file(Sample {}.file(), () => {
@@ -484,8 +501,6 @@ test "show points out comments that a count of 0 may be hiding" with scenarios {
   })
 }
 
-const padding_advice = "of padding, which `sauce repair FILE --trim-padding` removes"
-
 test "a padded file doesn't get a second record" with scenarios {
   command = each(
     "set a.ans --title Wyrm",
@@ -759,24 +774,8 @@ test "a full disk is reported, and leaves the file as it was" with scenarios {
   })
 }
 
-// Artwork is drawn from these, so that it often looks like metadata. If it ends with a marker and a
-// row, a count of 1 lands on that marker.
-table Piece | text: Str {
-  marker    | "COMNT"
-  id        | "SAUCE00"
-  mark      | "\u{1a}"
-  zero      | "\u{0}"
-  row       | "###############################################################"
-}
-
-table Word | text: Str {
-  blank    | ""
-  name     | "Wyrm"
-  marker   | "COMNT"
-  id       | "SAUCE00"
-}
-
 type Number = Int where 0 <= it <= 4
+
 type Step = title(Word) | add(Word) | replace(Number, Word) | clear
 
 test "a run of edits matches a simple model" (pieces: List<Piece>, steps: List<Step>)
@@ -923,7 +922,9 @@ test "strip keeps a 0x1A that the size counts as artwork, unless that's repaired
 }
 
 const record_warning = "sauce: a.ans: stripped, but the file still has an older record\n"
+
 const mark_warning = "sauce: a.ans: stripped, but a last 0x1A stayed, since the record's file size counted it as artwork\n"
+
 const comments_warning = "sauce: a.ans: stripped, but the file ends with COMNT and whole lines, which may be old comments\n"
 
 test "what strip leaves is read afresh, so an older record becomes the file's" with scenarios {
@@ -1071,17 +1072,9 @@ test "whatever fails, strip leaves the old file or the new one" with scenarios {
   with_file(lair(), () => check_all_or_nothing("strip a.ans"))
 }
 
-// Runs a test's commands on a machine that has the sample pack.
-fn with_pack(scene: fn()) {
-  scenarios.run(main, autostart: false, () => {
-    for (name, contents) in pack() { write_file(name, contents) }
-    scene()
-  })
-}
-
-const sheet_header = "\u{feff}file,status,title,author,group,date,comments\n"
 const first_row = "a.ans,ok,Dragon,Ann,ACiD,'1996-02-29,\"'-= greets =-\nI ␃ you, \"\"all\"\"\"\n"
-const exported_pack = sheet_header + first_row + """
+
+pub const exported_pack = sheet_header + first_row + """
   odd.ans,ok,I ␃ ANSI,'007,ACiD,'96-02-29,
   plain.txt,no record,,,,,
   bad.ans,damaged,Dragon,Ann,ACiD,'1996-02-29,
@@ -1589,14 +1582,12 @@ test "whichever call fails, a file only changes with exit code 0 or a warning" w
 
 test "whichever call fails, a missing file gets no such warning" with scenarios {
   command = each(Saving.all)
-  scenarios.run(
-    main,
-    autostart: false,
-    () => for call in 0..=last_call {
+  with_no_files(() => {
+    for call in 0..=last_call {
       outcome = run_with_failing_call(command, call)
       expect outcome.exit_code == 3 and not outcome.stderr.contains("may have changed")
-    },
-  )
+    }
+  })
 }
 
 test "an import takes turns with another command" with scenarios {
@@ -1715,8 +1706,6 @@ test "importing an untouched export changes nothing, whatever the files hold" (
     for (name, contents) in files { expect read_file_bytes(name) == contents }
   })
 }
-
-type Words = List<Word> where it.size <= 5
 
 test "an import and its preview match a simple model" (
   title: Word,

@@ -60,5 +60,24 @@ pub fn pack() -> List<(Text, List<u8>)> {
   ]
 }
 
+// Artwork is drawn from these, so that it often looks like metadata. If it ends with a marker and a
+// row, a count of 1 lands on that marker.
+pub table Piece | text: Str {
+  marker        | "COMNT"
+  id            | "SAUCE00"
+  mark          | "\u{1a}"
+  zero          | "\u{0}"
+  row           | "###############################################################"
+}
+
+pub table Word | text: Str {
+  blank        | ""
+  name         | "Wyrm"
+  marker       | "COMNT"
+  id           | "SAUCE00"
+}
+
+pub type Words = List<Word> where it.size <= 5
+
 expect art.size == 14
 expect Sample {}.record().size == 128
