@@ -30,7 +30,7 @@ test "every printable byte is read and stored as its published character" {
   expect encode_char(char) == byte
 }
 
-test "no other character can be stored" {
+test "only the code page's printable characters can be stored" {
   for code_point in 0..=u32(0xffff) {
     char = Char.of(code_point) else continue
     expect (encode_char(char) is not none)

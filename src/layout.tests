@@ -30,13 +30,13 @@ test "a count that lands on COMNT in the artwork is damage" {
   expect split(file) fails Damage { count: 1, problem: :inside_artwork }
 }
 
-test "that's damage too if the artwork has no end-of-file mark" {
+test "a count that lands on COMNT in unmarked artwork is damage" {
   drawing = "{each(art, "{art}\u{1a}")}COMNT{"#".repeat(64)}"
   file = concat([drawing, Sample { count: 1, file_size: u32(drawing.size) }.record()])
   expect split(file) fails Damage { count: 1, problem: :inside_artwork }
 }
 
-test "and if the real comments come straight after the artwork" {
+test "a count that lands on COMNT in the artwork is damage if no mark precedes the real comments" {
   drawing = "{art}COMNT{"#".repeat(59)}"
   record = Sample { count: 2, file_size: u32(drawing.size) }.record()
   file = concat([drawing, comment_block(["First"]), record])
@@ -60,7 +60,7 @@ test "a right size lets comments hold what looks like the artwork's end" {
   expect split(file).body == body.bytes
 }
 
-test "any other mark in the comments is just text" {
+test "a mark in a comment is just text, unless it's last or COMNT follows it" {
   file = Sample { count: 1, file_size: 0 }.file(["This way \u{1a} COMNT"])
   expect split(file).body == "{art}\u{1a}".bytes
 }
@@ -93,7 +93,7 @@ test "padding is 1 to 1,024 bytes, and the record's own zeros aren't part of it"
   expect find_padding(file) == if 1 <= size <= 1024 { original.size } else { none }
 }
 
-test "any other byte after the record makes it artwork" {
+test "a byte after the record that isn't padding makes the record artwork" {
   byte = u8(each(0..256))
   file = concat([Sample {}.file(), each("", "\n"), [byte], each("", "\n")])
   expect (find_record(file) fails Padded { .. }) == [0x1a, 0, 13, 10].has(byte)
@@ -101,7 +101,7 @@ test "any other byte after the record makes it artwork" {
 
 expect find_record(concat([Sample { version: "01" }.file(), "\n"])) is none
 
-test "if a padded record fits in several places, it's the last" {
+test "if a padded record fits in several places, the last is taken" {
   original = Sample { title: "SAUCE00" }.file()
   expect find_padding(concat([original, [0x1a; 6]])) == original.size
   expect find_padding(concat([original, [0x1a; 7]])) is none  // The last 128 bytes are a record.

@@ -59,7 +59,7 @@ test "each comment number that reads differently is listed" {
   ]
 }
 
-test "a text that differs has to follow set's rules" {
+test "a cell that differs has to follow set's rules for text" {
   file = Sample { title: "I \u{3}", count: 1 }.file(["\u{3}"])
   expect revise(file, Cells { title: "We ␃" }) fails RevisionError.bad_cell(
     :credit(:title),
@@ -85,7 +85,7 @@ test "a text that differs has to follow set's rules" {
   expect revise(file, Cells { comments: "\n".repeat(255) }) fails CommentError.too_many(256)
 }
 
-test "so does its file" {
+test "a cell that differs is refused for any file that set would refuse" {
   comment = Cells { status: each(none, :damaged), comments: "One" }
   expect revise(Sample { count: 9 }.file(["One"]), comment) fails Damage { .. }
   expect revise(Sample {}.file(["One"]), comment) fails HiddenComments { .. }
@@ -94,7 +94,7 @@ test "so does its file" {
   expect revise(Sample { version: "01" }.file(), Cells { title: "X" }) fails UnknownVersion { .. }
 }
 
-test "a row that left out the comments may only leave or repeat them" {
+test "a row whose export left out the comments may only leave or repeat them" {
   status: listing.Status = each(:damaged, :hidden_comments, :padded)
   file = Sample { count: 2 }.file(["One", "Two"])
   expect revise(file, Cells { status, comments: each("", "  ", "One \r\nTwo") }) is none
@@ -103,7 +103,7 @@ test "a row that left out the comments may only leave or repeat them" {
   expect revise(file, Cells { status, title: "Wyrm", comments }) fails RevisionError.unseen_comments
 }
 
-test "any other status is ignored" {
+test "a status is ignored unless it says that the comments were left out" {
   status: listing.Status? = each(none, :ok, :no_record, :unknown_version)
   expect revised(Sample { count: 1 }.file(["One"]), Cells { status, comments: "" })
     == Sample {}.file()

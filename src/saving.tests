@@ -109,7 +109,8 @@ test "a full disk is reported, and leaves the file as it was" with scenarios {
   })
 }
 
-test "a save that fails after it replaced the file says so" with scenarios {
+test "a save that fails after it replaced the file warns that the file may have changed"
+    with scenarios {
   command = each(Saving.all)
   with_file(lair(), () => {
     write_file("pack.csv", retitling)
@@ -146,7 +147,8 @@ test "whichever call fails, a file only changes with exit code 0 or a warning" w
   )
 }
 
-test "whichever call fails, a missing file gets no such warning" with scenarios {
+test "whichever call fails, there's no warning that a missing file may have changed"
+    with scenarios {
   command = each(Saving.all)
   with_no_files(() => {
     for call in 0..=last_call {

@@ -229,7 +229,8 @@ test "a preview or a refused import doesn't write at all" with scenarios {
   })
 }
 
-test "a file with nothing asked isn't written, and its disk needn't allow that" with scenarios {
+test "import doesn't write a file with nothing asked, and its disk needn't allow that"
+    with scenarios {
   with_pack(() => {
     host = scenarios.main_host()
     write_file("pack.csv", exported_pack)
@@ -271,7 +272,7 @@ test "a sheet keeps the comments that a repair has recovered since its export" w
   })
 }
 
-test "a row that left out its file's comments can't change them" with scenarios {
+test "a row whose export left out its file's comments can't change them" with scenarios {
   status = each("damaged", "hidden comments", "padded")
   name = each("a.ans", "odd.ans")  // The second has one comment, which is empty.
   text = "file,status,comments\nplain.txt,damaged,Found\n{name},{status},Found\n"
@@ -280,7 +281,8 @@ test "a row that left out its file's comments can't change them" with scenarios 
   ]))
 }
 
-test "such a row may give a file its first comments, and an ok row may remove them" with scenarios {
+test "a damaged row may give a file its first comments, and an ok row may remove a file's"
+    with scenarios {
   with_file(lair(), () => {
     write_file("none.ans", Sample {}.file())
     write_file("pad.ans", Sample { count: 1 }.file(["hi"]))
@@ -376,7 +378,7 @@ test "import exits with the highest code, wherever that row comes" with scenario
   })
 }
 
-test "two rows for one file are refused, however it's spelled" with scenarios {
+test "two rows for one file are refused, however its name is spelled" with scenarios {
   name = each("a.ans", "./a.ans", ".//a.ans", "././a.ans")
   with_pack(() => {
     expect_import_refused("file,title\na.ans,Wyrm\n{name},Dragon\n", 2, [
@@ -387,7 +389,8 @@ test "two rows for one file are refused, however it's spelled" with scenarios {
 
 // The current folder.
 
-test "a name that's absolute or has .. is refused, even if it asks for nothing" with scenarios {
+test "a row whose name is absolute or has .. is refused, even if it asks for nothing"
+    with scenarios {
   name = each("../job.sh", "gone/../../job.sh", "..", "/tmp/a.ans", "sub/../a.ans", "/here/a.ans")
   text = each("file,title\nodd.ans,Wyrm\n{name},Hi\n", "file\nodd.ans\n{name}\n")
   with_pack(() => {

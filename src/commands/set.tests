@@ -91,7 +91,7 @@ test "comments can be added, replaced and cleared" with scenarios {
   })
 }
 
-test "one command can give every option, in any order" with scenarios {
+test "one set can give every option, in any order" with scenarios {
   groups = [
     "--add-comment Four --add-comment Five",
     "--replace-comment 3 Trois --replace-comment 1 Un",
@@ -115,7 +115,7 @@ test "a line that's cleared or added in the same command can't be replaced" with
   })
 }
 
-test "the other comment lines keep their bytes" with scenarios {
+test "replacing a comment line keeps the bytes of the others" with scenarios {
   odd = "Old\u{0}junk\u{1b}"
   with_file(Sample { count: 2 }.file([odd, "Two"]), () => {
     expect run_command("set a.ans --replace-comment 2 Deux") == CommandResult {}
@@ -182,7 +182,7 @@ test "a replacement whose text was left out doesn't take the next option for it"
   })
 }
 
-test "any other replacement may start with dashes" with scenarios {
+test "a replacement that isn't one of set's options may start with dashes" with scenarios {
   text = each("--", "-- Ann --", "--Ann", "--titles", "-hi-", "--title goes here")
   with_file(Sample { count: 1 }.file(["First"]), () => {
     expect run_command("set a.ans --replace-comment 1 '{text}'") == CommandResult {}
@@ -297,7 +297,8 @@ test "a comment edit that would leave the file looking damaged is refused" with 
   })
 }
 
-test "so is one that would put a marker after a mark in an old comment" with scenarios {
+test "a comment edit that would put a marker after a mark in an old comment is refused"
+    with scenarios {
   with_file(Sample { file_size: 0, count: 2 }.file(["\u{1a}".pad_start(64), "Two"]), () => {
     expect_refused("set a.ans --replace-comment 2 COMNT", 2, stale_size_reason(2))
     expect run_command("set a.ans --replace-comment 2 Deux") == CommandResult {}
@@ -306,7 +307,7 @@ test "so is one that would put a marker after a mark in an old comment" with sce
 
 // Any artwork, edits and count.
 
-test "a run of edits matches a simple model" (pieces: List<Piece>, steps: List<Step>)
+test "a run of set's edits matches a simple model" (pieces: List<Piece>, steps: List<Step>)
     with scenarios {
   artwork = pieces.map(piece => piece.text).join("")
   var sample = Sample { file_size: u32(artwork.size) }, comments = List<Str>()
@@ -354,7 +355,7 @@ test "no corrupt count costs any artwork" (pieces: List<Piece>, count: Number) w
 }
 
 // For each thing that can follow the artwork, one of these sizes has a count land on its COMNT.
-test "no corrupt count costs any artwork, whatever follows it" with scenarios {
+test "no corrupt count costs any artwork, whatever follows the artwork" with scenarios {
   artwork = "{art}COMNT{"#".repeat(each(58, 59, 63, 64, 128))}"
   body = artwork + each("", "\u{1a}")
   comments = List.filled(each(0, 1), "Real"[..])

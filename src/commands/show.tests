@@ -37,7 +37,7 @@ test "show prints blank fields, control codes and a bad date plainly" with scena
   })
 }
 
-test "a record has to be whole, and have nothing but padding after it" with scenarios {
+test "show only finds a record that's whole, and has nothing but padding after it" with scenarios {
   record = Sample {}.record()
   contents = each(concat([""]), concat([art]), concat([record[..127]]), concat([record, " \n"]))
   with_file(contents, () => {
