@@ -14,14 +14,13 @@ import ./sheet { BadRow, BadSheet }
 
 pub fn file_name(name: Str) -> Text { printf.replace_control_chars(name) }
 
-// Gives a file's name, and then a line for each credit and comment.
-pub fn listing(name: Str, listed: Listing) -> List<Text> {
-  var lines: List<Text> = [file_name(name)]
-  record = listed.record else return lines + ["  no SAUCE record"]
+// Passes `print` a file's name, and then a line for each credit and comment.
+pub fn listing(name: Str, listed: Listing, print: fn(Str)) {
+  print(file_name(name))
+  record = listed.record else return print("  no SAUCE record")
 
-  for field in Field.all { lines.push(row(field.name, field_text(field, record))) }
-  for index, text in listed.comments() { lines.push(row("comment {index + 1}", text)) }
-  lines
+  for field in Field.all { print(row(field.name, field_text(field, record))) }
+  for index, text in listed.comments() { print(row("comment {index + 1}", text)) }
 }
 
 fn row(label: Str, text: Str) -> Text { "  {label.pad_end(13)}{text}".trim_end() }

@@ -28,7 +28,7 @@ fn show_file(file: cli.File) -> u8 {
   contents = io.read(file.path()) catch e { return complain_of_file(subject, e) }
   listed = Listing.of(contents)
   if listed.condition is not :unknown_version(_) {
-    for line in report.listing(file.text(), listed) { Console.print(line) }
+    report.listing(file.text(), listed, line => Console.print(line))
   }
 
   match listed.condition {
